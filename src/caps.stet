@@ -1,4 +1,4 @@
-// What a cap is.
+// What a cap is. src/meaning.stet says what it takes to obey one.
 
 pub const day_seconds = 86_400
 pub const week_seconds = 604_800
@@ -9,7 +9,14 @@ pub const max_window_days = 1_000_000_000
 pub type Count = Int where 1 <= it
 pub type Length = Int where 1 <= it <= max_window_days * day_seconds  // in seconds
 
-pub type Period = day | week
+// Seconds since midnight at the start of Monday, January 1 of the year 1, so that every day and
+// every week begins at a multiple of its length. The range is the years 1 to 9999.
+pub type Time = Int where 0 <= it < 3_652_059 * day_seconds
+
+pub table Period | length: Length {
+  day            | day_seconds
+  week           | week_seconds
+}
 
 // A sliding window moves with the clock, and a calendar window resets at midnight.
 pub type Window = sliding(Length) | calendar(Period)
@@ -17,3 +24,13 @@ pub type Window = sliding(Length) | calendar(Period)
 pub type Scope = ad | campaign
 
 pub data Cap { count: Count, window: Window, scope: Scope }
+
+pub data Ad { name: Text }
+pub data Showing { time: Time, ad: Ad }
+
+pub fn Window.length(self) -> Length {
+  match self {
+    :sliding(length) => length
+    :calendar(period) => period.length
+  }
+}

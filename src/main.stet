@@ -3,6 +3,7 @@ import io
 import system
 import ./caps { Cap }
 import ./explain
+import ./standard
 import ./syntax
 
 // Works with limits on how often one viewer may see an ad, such as 2/1h,5/day@campaign.
@@ -10,7 +11,8 @@ import ./syntax
 // A cap is COUNT/WINDOW for each ad, or COUNT/WINDOW@campaign for all ads together.
 // A window such as 30s, 15m, 1h or 7d slides with the clock. day and week reset at midnight.
 type Command =
-  | explain(caps: Text)  // say what each cap means
+  | explain(caps: Text)   // say what each cap means, and which are redundant
+  | simplify(caps: Text)  // print the standard form, without redundant caps
 
 Command is cli.Cli
 
@@ -25,6 +27,7 @@ fn read_caps(text: Str) -> List<Cap> {
 fn run(command: Command) {
   output = match command {
     :explain(text) => explain.report(read_caps(text))
+    :simplify(text) => "{syntax.format(standard.simplify(read_caps(text)))}\n"
   }
 
   io.write_stdout(output) catch e {

@@ -1,0 +1,23 @@
+import random
+import ./model { SmallCap }
+import ./syntax
+
+fn simplified(text: Str) -> Text { syntax.format(simplify(syntax.parse(text))) }
+
+expect simplified("5/day@campaign,2/1h") == "2/1h,5/day@campaign"
+expect simplified("2/1h,48/day,47/24h") == "2/1h,47/24h"
+expect simplified("9/week,5/day,8/24h,4/1h@campaign") == "8/24h,5/day,9/week,4/1h@campaign"
+
+test "one of two equal caps stays" { expect simplified("2/1h,2/60m,2/3600s@ad") == "2/1h" }
+
+test "order and repeats make no difference" (small_caps: List<SmallCap>, seed: u32) {
+  written = small_caps.map(small => small.cap())
+  var shuffled = written + written, rng = random.new(seed)
+  rng.shuffle(edit shuffled)
+  expect simplify(shuffled) == simplify(written)
+}
+
+test "simplifying again changes nothing" (small_caps: List<SmallCap>) {
+  once = simplify(small_caps.map(small => small.cap()))
+  expect simplify(once) == once
+}
