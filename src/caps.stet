@@ -34,3 +34,20 @@ pub fn Window.length(self) -> Length {
     :calendar(period) => period.length
   }
 }
+
+// Returns the first second at which a showing at `then` no longer counts.
+pub fn Window.expiry(self, then: Int) -> Int {
+  match self {
+    :sliding(length) => then + length
+    :calendar(:day) => (then.floor_div(day_seconds) + 1) * day_seconds
+    :calendar(:week) => (then.floor_div(week_seconds) + 1) * week_seconds
+  }
+}
+
+// Returns the earliest second whose showings still count at `now`.
+pub fn Window.start(self, now: Int) -> Int {
+  match self {
+    :sliding(length) => now - length + 1
+    :calendar(_) => @expiry(now) - @length()
+  }
+}

@@ -1,8 +1,12 @@
 // Decides whether some caps guarantee another.
-import ./caps { Ad, Cap, Scope, Showing, Window }
+import ./caps { Ad, Cap, Count, Scope, Showing, Window, week_seconds }
 import ./meaning { counts_at, guarantee, is_in_scope, obeys, obeys_all, used }
 
 part proofs/implication
+
+// Combining caps is a knapsack problem, so the work grows with the target's count. Above this
+// count, a cap is only compared with the others one at a time.
+const max_combined_count = 1000
 
 // A campaign may have any number of ads, so a cap on each ad says nothing about their total.
 fn covers(source: Scope, target: Scope) -> Bool { source is :campaign or target is :ad }
@@ -43,9 +47,84 @@ pub fn implies(source: Cap, target: Cap) -> Bool {
   true
 }
 
+// Shows an ad as fast as `sources` allow from the second `start`, and returns when the showing
+// after the first `count` happens. No other schedule gets there sooner.
+fn earliest_excess(sources: [Cap], start: Int, count: Count) -> Int {
+  claim at_most(sources, start, result, count)
+
+  var times = List<Int>()
+  for shown in 0..count + 1 {
+    invariant times.size == shown
+    invariant every i in 0..shown { at_most(sources, start, times[i], i) }
+
+    var time = start
+    proof empty_stretch(sources, start, shown)
+    for source in sources {
+      invariant at_most(sources, start, time, shown)
+
+      if source.count > shown { continue }
+      blocker = times[shown - source.count]
+      proof extend_by_a_window(sources, source, start, blocker, shown - source.count)
+      time = max(time, source.window.expiry(blocker))
+    }
+
+    times.push(time)
+  }
+
+  times[count]
+}
+
+// Returns true if the sliding caps among `sources` are enough, wherever the window falls.
+fn sliding_caps_imply(sources: [Cap], target: Cap) -> Bool {
+  proved require every source in sources { is_within(target.scope, source.scope) }
+  claim if result { guarantee(sources, target) }
+
+  sliding = sources.filter(source => source.window is :sliding(_))
+  excess = earliest_excess(sliding, 0, target.count)
+  if excess < target.window.length() { return false }
+
+  proof one_window_stands_for_all(sliding, target, excess)
+  true
+}
+
+// Tries the target's window at each second of a week, after which every reset repeats.
+fn imply_all_week(sources: [Cap], target: Cap) -> Bool {
+  proved require every source in sources { is_within(target.scope, source.scope) }
+  claim if result { guarantee(sources, target) }
+
+  var start = 0
+  while start < week_seconds {
+    invariant every from in 0..start {
+      at_most(sources, from, window_end(target.window, from), target.count)
+    }
+
+    // This settles every window from here on that ends before the excess showing.
+    excess = earliest_excess(sources, start, target.count)
+    next = target.window.start(excess)
+    if next <= start { return false }
+
+    prove every from in start..next {
+      at_most(sources, from, window_end(target.window, from), target.count)
+    } by {
+      narrow_stretch(sources, start, excess, from, window_end(target.window, from), target.count)
+    }
+
+    start = next
+  }
+
+  proof one_week_stands_for_all(sources, target)
+  true
+}
+
 // Returns true if it can show that `sources` guarantee `target`.
 pub fn is_guaranteed(sources: [Cap], target: Cap) -> Bool {
   claim if result { guarantee(sources, target) }
 
-  sources.any(source => implies(source, target))
+  if sources.any(source => implies(source, target)) { return true }
+  if target.count > max_combined_count { return false }
+  relevant = sources.filter(source => covers(source.scope, target.scope))
+
+  // The first test is a shortcut. Where sliding caps are only just enough, the second would advance
+  // by a second at a time.
+  sliding_caps_imply(relevant, target) or imply_all_week(relevant, target)
 }

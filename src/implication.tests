@@ -39,3 +39,47 @@ test "one cap implies another just when the model can't break it" (
 ) {
   expect implies(source.cap(), target.cap()) == not model.can_break([source.cap()], target.cap())
 }
+
+test "sliding caps combine" {
+  expect follows("1/10m,3/1h", "4/70m")
+  expect not follows(each("1/10m", "3/1h"), "4/70m")
+  expect not follows("1/10m,3/1h", each("3/70m", "4/4201s"))
+  expect follows("1/1h,20/23h", "21/day") and not follows("1/1h,20/23h", "20/day")
+}
+
+test "sliding and calendar caps combine" {
+  // 25 hours can touch three days, but then there's no time for three showings in two of them.
+  expect follows("1/1h,3/day", "6/25h")
+  expect not follows("1/1h,3/day", "5/25h")
+
+  // Only a window that straddles the start of a week can hold five.
+  expect follows("2/day,3/week", "5/2d") and not follows("2/day,3/week", "4/2d")
+}
+
+test "only the campaign's caps combine to limit the campaign" {
+  expect follows("1/10m@campaign,3/1h", "4/70m")
+  expect not follows("1/10m@campaign,3/1h", "4/70m@campaign")
+  expect follows("1/10m@campaign,3/1h@campaign", "4/70m@campaign")
+}
+
+test "caps are combined against a count of up to 1,000" {
+  expect follows("1/1s,999/1h", "1000/3601s")
+  expect not follows("1/1s,1000/1h", "1001/3601s")
+}
+
+test "caps guarantee another just when the model can't break it" (
+  first: SmallCap,
+  second: SmallCap,
+  third: SmallCap,
+  target: SmallCap,
+) {
+  sources = [first.cap(), second.cap(), third.cap()]
+  expect is_guaranteed(sources, target.cap()) == not model.can_break(sources, target.cap())
+}
+
+// Generated caps seldom need each other, so this tries every count against a few that do.
+test "combined caps agree with the model at every count" {
+  sources = syntax.parse(each("1/6h,3/day", "1/6h,3/24h", "2/day,5/week", "1/12h,3/2d,6/week"))
+  target = syntax.parse("{each(1..=9)}/{each("18h", "30h", "54h", "3d", "day", "week")}")[0]
+  expect is_guaranteed(sources, target) == not model.can_break(sources, target)
+}

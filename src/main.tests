@@ -38,6 +38,14 @@ test "explain says why a cap is redundant" with scenarios {
   })
 }
 
+test "explain says when it takes several caps to guarantee one" with scenarios {
+  with_tool(() => {
+    expect run_command("explain 1/10m,3/1h,4/70m").stdout.ends_with(
+      "redundant: the remaining caps together guarantee it\n\nStandard form: 1/10m,3/1h\n"
+    )
+  })
+}
+
 test "simplify prints only the standard form" with scenarios {
   with_tool(() => {
     expect run_command("simplify 5/day@campaign,6/day,2/60m") == prints("2/1h,5/day@campaign")

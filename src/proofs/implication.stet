@@ -118,3 +118,167 @@ proof fn covered_cap_is_obeyed(history: [Showing], source: Cap, target: Cap, win
     widen_stretch(history, target.scope, ad, from, now + 1, from, end)
   }
 }
+
+spec fn window_end(window: Window, from: Int) -> Int { anchor(window, from) + span(window) }
+
+spec data Shift { seconds: Int }
+
+// Moving everything by this much makes no difference to these caps.
+spec fn is_harmless(sources: [Cap], shift: Shift) -> Bool {
+  shift.seconds.floor_mod(604_800) == 0 or every source in sources { source.window is :sliding(_) }
+}
+
+// The showings that all of these caps limit.
+spec fn common_scope(sources: [Cap]) -> Scope {
+  if every source in sources { source.scope is :campaign } { :campaign } else { :ad }
+}
+
+// `sources` allow at most `count` showings in this stretch, and in each one that's just like it.
+spec fn at_most(sources: [Cap], from: Int, to: Int, count: Int) -> Bool {
+  opaque
+  every history: List<Showing> {
+    every ad: Ad {
+      every shift: Shift {
+        if obeys_all(history, sources) and is_harmless(sources, shift) {
+          between(history, common_scope(sources), ad, from + shift.seconds, to + shift.seconds)
+            <= count
+        }
+      }
+    }
+  }
+}
+
+proof fn empty_stretch(sources: [Cap], at: Int, count: Int) {
+  require count >= 0
+  claim at_most(sources, at, at, count)
+}
+
+proof fn narrow_stretch(
+  sources: [Cap],
+  from: Int,
+  to: Int,
+  inner_from: Int,
+  inner_to: Int,
+  count: Int,
+) {
+  require at_most(sources, from, to, count), from <= inner_from, inner_to <= to
+  claim at_most(sources, inner_from, inner_to, count)
+
+  prove every history: List<Showing> {
+    every ad: Ad {
+      every shift: Shift {
+        if obeys_all(history, sources) and is_harmless(sources, shift) {
+          between(
+            history,
+            common_scope(sources),
+            ad,
+            inner_from + shift.seconds,
+            inner_to + shift.seconds,
+          ) <= count
+        }
+      }
+    }
+  } by {
+    moved = shift.seconds
+    widen_stretch(
+      history,
+      common_scope(sources),
+      ad,
+      inner_from + moved,
+      inner_to + moved,
+      from + moved,
+      to + moved,
+    )
+  }
+}
+
+proof fn extend_by_a_window(sources: [Cap], source: Cap, from: Int, to: Int, count: Int) {
+  require at_most(sources, from, to, count), sources.has(source)
+  claim at_most(sources, from, window_end(source.window, to), count + source.count)
+
+  scope = common_scope(sources)
+  end = window_end(source.window, to)
+  prove every history: List<Showing> {
+    every ad: Ad {
+      every shift: Shift {
+        if obeys_all(history, sources) and is_harmless(sources, shift) {
+          between(history, scope, ad, from + shift.seconds, end + shift.seconds)
+            <= count + source.count
+        }
+      }
+    }
+  } by {
+    prove window_end(source.window, to + shift.seconds) == end + shift.seconds
+    one_window_is_limited(history, source, scope, ad, to + shift.seconds)
+    split_stretch(history, scope, ad, from + shift.seconds, to + shift.seconds, end + shift.seconds)
+  }
+}
+
+// Applies a limit on a stretch to one of the target's windows that fits inside it, once shifted.
+proof fn limit_use(
+  history: [Showing],
+  sources: [Cap],
+  target: Cap,
+  ad: Ad,
+  now: Int,
+  from: Int,
+  to: Int,
+  shift: Shift,
+) {
+  require every source in sources { is_within(target.scope, source.scope) }
+  require between(history, common_scope(sources), ad, from + shift.seconds, to + shift.seconds)
+    <= target.count
+  require from + shift.seconds == first_counted(target.window, now), now < to + shift.seconds
+  claim used(history, target, ad, now) <= target.count
+
+  first = first_counted(target.window, now)
+  used_is_a_stretch(history, target, ad, now)
+  prove between(history, target.scope, ad, first, now + 1)
+    <= between(history, common_scope(sources), ad, first, now + 1)
+  widen_stretch(history, common_scope(sources), ad, first, now + 1, first, to + shift.seconds)
+}
+
+proof fn one_window_stands_for_all(sources: [Cap], target: Cap, end: Int) {
+  require every source in sources {
+    is_within(target.scope, source.scope) and source.window is :sliding(_)
+  }
+
+  require at_most(sources, 0, end, target.count), end >= span(target.window)
+  claim guarantee(sources, target)
+
+  prove every history: List<Showing> {
+    every ad: Ad {
+      every now: Int {
+        if obeys_all(history, sources) { used(history, target, ad, now) <= target.count }
+      }
+    }
+  } by {
+    shift = Shift { seconds: first_counted(target.window, now) }
+    prove is_harmless(sources, shift)
+    limit_use(history, sources, target, ad, now, 0, end, shift)
+  }
+}
+
+proof fn one_week_stands_for_all(sources: [Cap], target: Cap) {
+  require every source in sources { is_within(target.scope, source.scope) }
+  require every from in 0..604_800 {
+    at_most(sources, from, window_end(target.window, from), target.count)
+  }
+
+  claim guarantee(sources, target)
+
+  prove every history: List<Showing> {
+    every ad: Ad {
+      every now: Int {
+        if obeys_all(history, sources) { used(history, target, ad, now) <= target.count }
+      }
+    }
+  } by {
+    first = first_counted(target.window, now)
+    from = first.floor_mod(604_800)
+    shift = Shift { seconds: first - from }
+    prove is_harmless(sources, shift)
+    prove at_most(sources, from, window_end(target.window, from), target.count)
+    limit_use(history, sources, target, ad, now, from, window_end(target.window, from), shift)
+  }
+}
