@@ -38,3 +38,12 @@ pub spec fn guarantee(sources: [Cap], target: Cap) -> Bool {
     if obeys_all(history, sources) { obeys(history, target) }
   }
 }
+
+// One more showing of this ad at the second `now` would be too many.
+pub spec fn is_full(history: [Showing], cap: Cap, ad: Ad, now: Int) -> Bool {
+  used(history, cap, ad, now) >= cap.count
+}
+
+pub spec fn has_room(history: [Showing], all_caps: [Cap], ad: Ad, now: Int) -> Bool {
+  every cap in all_caps { not is_full(history, cap, ad, now) }
+}

@@ -1,0 +1,185 @@
+// Decides which showings are allowed, and when the next one could be.
+import ./caps { Ad, Cap, Scope, Showing, Time }
+import ./meaning { counts_at, has_room, is_full, is_in_scope, obeys, obeys_all, used }
+
+part proofs/ledger
+
+// The ad can next be shown at the second `until`, and `cap` is what holds it back until then.
+pub data Wait { until: Int, cap: Cap }
+
+// The showing was allowed if there's no wait.
+pub data Outcome { showing: Showing, wait: Wait? }
+
+// The showings that count toward a limit. Refused ones are left out.
+pub spec fn allowed(outcomes: [Outcome]) -> [Showing] {
+  outcomes.filter(outcome => outcome.wait is none).map(outcome => outcome.showing)
+}
+
+// There's no wait if every cap has room now. Otherwise every cap has room when the wait ends, and
+// the one that it names is full at each second before that.
+pub spec fn is_exact(wait: Wait?, history: [Showing], all_caps: [Cap], ad: Ad, now: Int) -> Bool {
+  Wait { until, cap } = wait else return has_room(history, all_caps, ad, now)
+  now < until
+    and has_room(history, all_caps, ad, until)
+    and all_caps.has(cap)
+    and every second in now..until { is_full(history, cap, ad, second) }
+}
+
+// The times of the showings that were allowed, in order.
+type Times { campaign: List<Time> = [], by_ad: Map<Ad, List<Time>> = Map() }
+
+fn Times.in_scope(self, scope: Scope, ad: Ad) -> [Time] {
+  if scope is :campaign { return @campaign }
+  times = @by_ad.get(ad) else return []
+  times
+}
+
+fn Times.add(edit self, showing: Showing) {
+  @campaign.push(showing.time)
+  @by_ad.get_or_insert(showing.ad, []).push(showing.time)
+}
+
+// Returns the first second from `now` on at which the cap has room. `times` are those that it
+// limits.
+fn reopening(cap: Cap, times: [Time], now: Time) -> Int {
+  proved require is_in_order(times, now)
+  claim result >= now
+  claim every second: Int {
+    if second >= now {
+      (times.count(time => counts_at(cap.window, time, second)) >= cap.count) == (second < result)
+    }
+  }
+
+  if times.size < cap.count { return now }
+
+  // The cap is full for as long as the oldest of the last `count` showings counts.
+  oldest = times.size - cap.count
+  prove every second: Int {
+    if second >= now {
+      (times.count(time => counts_at(cap.window, time, second)) >= cap.count)
+        == counts_at(cap.window, times[oldest], second)
+    }
+  } by {
+    oldest_decides(cap, times, now, second)
+  }
+
+  max(now, cap.window.expiry(times[oldest]))
+}
+
+// One viewer's showings of one campaign's ads, up to the second `now`.
+pub type Ledger {
+  pub readonly caps: List<Cap>,
+  pub readonly outcomes: List<Outcome> = [],
+  pub readonly now: Time = 0,
+  times: Times = Times {},
+}
+  // The viewer never sees more than any cap allows.
+  claim obeys_all(allowed(@outcomes), @caps)
+  // Each showing was judged by the allowed ones before it, and by no others.
+  claim every at, outcome in @outcomes {
+    is_exact(
+      outcome.wait,
+      allowed(@outcomes[..at]),
+      @caps,
+      outcome.showing.ad,
+      outcome.showing.time,
+    )
+  }
+  claim every outcome in @outcomes { outcome.showing.time <= @now }
+  claim is_index_of(@times, allowed(@outcomes), @now)
+
+// Returns how long this ad has to wait from the second `now`. If several caps set the same time, it
+// names the first.
+fn Times.wait(
+  self,
+  all_caps: [Cap],
+  ad: Ad,
+  now: Time,
+  history: ProofOnly<List<Showing>>,
+) -> Wait? {
+  proved require is_index_of(self, history, now)
+  claim is_exact(result, history, all_caps, ad, now)
+
+  var longest: Wait? = none, until: Int = now
+  for at, cap in all_caps {
+    invariant until >= now and (longest is none) == (until == now)
+    invariant if longest is some(wait) {
+      wait.until == until
+        and all_caps.has(wait.cap)
+        and every second in now..until { is_full(history, wait.cap, ad, second) }
+    }
+
+    invariant every second: Int {
+      if second >= until { has_room(history, all_caps[..at], ad, second) }
+    }
+
+    times = @in_scope(cap.scope, ad)
+    prove times == times_in_scope(history, cap.scope, ad) and is_in_order(times, now)
+    prove every second: Int {
+      used(history, cap, ad, second) == times.count(time => counts_at(cap.window, time, second))
+    } by {
+      used_counts_times(history, cap, ad, second)
+    }
+
+    reopens = reopening(cap, times, now)
+    if reopens > until {
+      until = reopens
+      longest = Wait { until, cap }
+    }
+  }
+
+  longest
+}
+
+// Returns how long this ad has to wait after the latest showing that was tried.
+pub fn Ledger.next(self, ad: Ad) -> Wait? {
+  claim is_exact(result, allowed(@outcomes), @caps, ad, @now)
+
+  @times.wait(@caps, ad, @now, proof_only(allowed(@outcomes)))
+}
+
+fn Ledger.attempt(edit self, showing: Showing) {
+  proved require showing.time >= @now
+  claim @caps == old @caps and @now == showing.time
+  claim @outcomes.map(outcome => outcome.showing)
+    == (old @outcomes).map(outcome => outcome.showing) + [showing]
+
+  spec history = allowed(@outcomes)
+  spec before = @outcomes
+  @now = showing.time
+  wait = @times.wait(@caps, showing.ad, @now, proof_only(history))
+  if wait is none {
+    prove every cap in @caps { obeys(history + [showing], cap) } by {
+      room_keeps_cap(history, cap, showing)
+    }
+
+    @times.add(showing)
+  }
+
+  @outcomes.push(Outcome { showing, wait })
+  prove allowed(@outcomes) == if wait is none { history + [showing] } else { history }
+  prove every at in 0..=before.size { @outcomes[..at] == before[..at] }
+}
+
+// Tries the showings in order of time. Those in the same second are tried in the order given.
+pub fn replay(take all_caps: List<Cap>, showings: [Showing]) -> Ledger {
+  claim result.caps == old all_caps
+  claim is_permutation(result.outcomes.map(outcome => outcome.showing), showings)
+  claim every at in 1..result.outcomes.size {
+    result.outcomes[at - 1].showing.time <= result.outcomes[at].showing.time
+  }
+
+  claim if result.outcomes.last() is some(last) { result.now == last.showing.time }
+
+  in_order = showings.sorted_by(showing => showing.time)
+  var ledger = Ledger { caps: all_caps }
+  for at, showing in in_order {
+    invariant ledger.caps == old all_caps
+    invariant ledger.outcomes.map(outcome => outcome.showing) == in_order[..at]
+    invariant ledger.now == if at == 0 { 0 } else { in_order[at - 1].time }
+
+    ledger.attempt(showing)
+  }
+
+  ledger
+}

@@ -1,0 +1,100 @@
+import ./model { SmallCap, quarter_day }
+import ./standard
+import ./syntax
+
+const day = 86_400
+
+fn tried(text: Str, showings: [(Time, Str)]) -> Ledger {
+  replay(syntax.parse(text), showings.map(((time, name)) => Showing { time, ad: Ad { name } }))
+}
+
+fn describe(wait: Wait?) -> Text {
+  if wait is some(found) { "{syntax.format_cap(found.cap)} until {found.until}" } else { "ok" }
+}
+
+fn verdicts(text: Str, times: [Time]) -> List<Text> {
+  tried(text, times.map(time => (time, "a"))).outcomes.map(outcome => describe(outcome.wait))
+}
+
+test "a sliding window frees a showing exactly one length later" {
+  expect verdicts("2/1h", [0, 10, 3599, 3600, 3609, 3610])
+    == ["ok", "ok", "2/1h until 3600", "ok", "2/1h until 3610", "ok"]
+}
+
+test "a day resets at midnight, and a week as Monday begins" {
+  expect verdicts("1/day", [day - 1, day, 2 * day - 1]) == ["ok", "ok", "1/day until 172800"]
+  expect verdicts("1/week", [day, 7 * day - 1, 7 * day]) == ["ok", "1/week until 604800", "ok"]
+}
+
+test "a refused showing doesn't count, even toward a cap that had room" {
+  expect verdicts("1/1m,2/day", [0, 30, 59, 60]) == ["ok", "1/1m until 60", "1/1m until 60", "ok"]
+}
+
+test "the cap that reopens last is named, or the first of several" {
+  expect verdicts("1/1m,1/1h", [0, 0]) == ["ok", "1/1h until 3600"]
+  expect verdicts("1/day,1/24h", [0, 0]) == ["ok", "1/day until 86400"]
+  expect verdicts("1/24h,1/day", [0, 0]) == ["ok", "1/24h until 86400"]
+}
+
+test "ads share only the campaign's caps" {
+  ledger = tried("1/1h,3/1m@campaign", [(0, "a"), (5, "b"), (9, "c")])
+  expect describe(ledger.next(Ad { name: "b" })) == "1/1h until 3605"
+  expect describe(ledger.next(Ad { name: "new" })) == "3/1m@campaign until 60"
+}
+
+test "showings are sorted by time, and ties stay in order" {
+  ledger = tried("2/day@campaign", [(9, "z"), (9, "a"), (1, "m")])
+  expect ledger.outcomes.map(outcome => (outcome.showing.ad.name, outcome.wait is none))
+    == [("m", true), ("z", true), ("a", false)]
+}
+
+test "with no showings, there's no wait" { expect tried("1/1h", []).next(Ad { name: "a" }) is none }
+
+// Generated showings fall on or beside the seconds at which windows end.
+type Gap = none_at_all | second | almost_a_quarter_day | quarter_day | day
+type SmallAd = red | blue | green
+
+fn showings_after(gaps: [(Gap, SmallAd)]) -> List<Showing> {
+  var time = 5 * day, showings = List<Showing>()
+  for (gap, ad) in gaps {
+    time += match gap {
+      :none_at_all => 0
+      :second => 1
+      :almost_a_quarter_day => quarter_day - 1
+      :quarter_day => quarter_day
+      :day => day
+    }
+
+    showings.push(Showing { time, ad: Ad { name: ad.name } })
+  }
+
+  showings
+}
+
+test "each verdict and wait agrees with the model" (
+  small_caps: List<SmallCap>,
+  gaps: List<(Gap, SmallAd)>,
+) {
+  all_caps = small_caps.map(small => small.cap())
+  var shown = List<Showing>()
+  for outcome in replay(all_caps, showings_after(gaps)).outcomes {
+    Showing { time, ad } = outcome.showing
+    expect (outcome.wait is not none) == all_caps.any(cap => model.is_full(cap, shown, ad, time))
+    if outcome.wait is some(wait) {
+      expect model.is_full(wait.cap, shown, ad, wait.until - 1)
+      expect not all_caps.any(cap => model.is_full(cap, shown, ad, wait.until))
+    } else {
+      shown.push(outcome.showing)
+    }
+  }
+}
+
+test "the standard form gives the same verdicts and waits" (
+  small_caps: List<SmallCap>,
+  gaps: List<(Gap, SmallAd)>,
+) {
+  all_caps = small_caps.map(small => small.cap())
+  showings = showings_after(gaps)
+  expect replay(standard.simplify(all_caps), showings).outcomes.map(outcome => outcome.wait?.until)
+    == replay(all_caps, showings).outcomes.map(outcome => outcome.wait?.until)
+}
