@@ -1,0 +1,29 @@
+fn read_line(line: [u8]) -> Showing? { parse_line(line, clock.utc) }
+
+test "a line has a time, and may name an ad" {
+  expect read_line(" 0001-01-01T00:01\tcafé#2 # a comment")
+    == Showing { time: 60, ad: Ad { name: "café#2" } }
+  expect read_line(each("0001-01-01T00:01", "0001-01-01T00:01 #1"))
+    == Showing { time: 60, ad: Ad { name: "ad" } }
+}
+
+test "a pasted no-break space doesn't make another ad" {
+  expect read_line("0001-01-01T00:00 a\u{a0}")?.ad == Ad { name: "a" }
+}
+
+test "blank lines and comments are skipped" {
+  expect read_line(each("", " \t", "# two words")) is none
+}
+
+test "each mistake has its own message" {
+  expect read_line([0xff]) fails :not_utf8
+  expect read_line(each("banner", "2027-01-06 09:00")) fails :bad_time
+  expect read_line(each("2027-01-06T09:00 +02:00", "2027-01-06T09:00 -05:00 a")) fails :loose_offset
+  expect read_line("2027-01-06T09:00 big banner") fails :extra_words
+}
+
+test "a damaged line doesn't crash the program" (at: u8, put: u8) {
+  var line = copy "2027-01-06T09:30:00+02:00 banner # note".bytes
+  line[Int(at) % line.size] = put
+  _ = read_line(line) catch _ { return }
+}
