@@ -16,7 +16,7 @@ const days_before_1970 = 719_162
 const days_in_400_years = 146_097
 
 // Reads Z, +HH:MM or -HH:MM.
-pub fn parse_offset(text: Str) -> Offset? {
+fn parse_offset(text: Str) -> Offset? {
   if text == "Z" { return utc }
   if text.size != 6 or text[0] is not '+' | '-' { return none }
   distance = try time.TimeOfDay.parse(text.bytes[1..])
@@ -29,6 +29,15 @@ fn format_offset(offset: Offset) -> Text {
   sign = if offset.minutes < 0 { "-" } else { "+" }
   minutes = offset.minutes.abs()
   "{sign}{(minutes / 60).zero_pad(2)}:{(minutes % 60).zero_pad(2)}"
+}
+
+pub Offset is Shown {
+  fn text(self) -> Text { format_offset(self) }
+}
+
+pub Offset is FromText {
+  misfit = "must be Z, or like +02:00 or -05:00"
+  fn read(text: Str) -> Offset? { parse_offset(text) }
 }
 
 const offset_start = ascii_set("Z+-")

@@ -1,20 +1,31 @@
 import cli
 import io
 import system
-import ./caps { Cap }
+import ./caps { Cap, Showing }
+import ./clock
 import ./explain
+import ./ledger
+import ./listing
 import ./standard
 import ./syntax
+import ./timeline
 
 // Works with limits on how often one viewer may see an ad, such as 2/1h,5/day@campaign.
 //
 // A cap is COUNT/WINDOW for each ad, or COUNT/WINDOW@campaign for all ads together.
 // A window such as 30s, 15m, 1h or 7d slides with the clock. day and week reset at midnight.
 type Command =
-  | explain(caps: Text)   // say what each cap means, and which are redundant
-  | simplify(caps: Text)  // print the standard form, without redundant caps
+  | explain(caps: Text)         // say what each cap means, and which are redundant
+  | simplify(caps: Text)        // print the standard form, without redundant caps
+  | replay(caps: Text, Replay)  // say which showings were allowed, and when the next could be
+
+data Replay {
+  file: cli.FileOrDash?,  // lines such as "2027-01-06T09:30 banner" (default: standard input)
+  utc_offset: clock.Offset = clock.utc,  // the clock whose midnight counts, such as +02:00
+}
 
 Command is cli.Cli
+Replay is cli.Cli { file as "FILE", utc_offset as "--utc-offset OFFSET" }
 
 data Failure { exit_code: u8, message: Text }
 
@@ -24,10 +35,30 @@ fn read_caps(text: Str) -> List<Cap> {
   }
 }
 
+fn read_showings(options: Replay) -> List<Showing> {
+  var showings = List<Showing>(), line_number = 0
+  io.reader_or_stdin(options.file?.path()).each_line(line => {
+    line_number += 1
+    if listing.parse_line(line, options.utc_offset) is some(showing) { showings.push(showing) }
+  }) catch e {
+    fail match e {
+      listing.Problem(problem) => Failure {
+        exit_code: 1,
+        message: "line {line_number}: {problem.message}",
+      }
+      io.Error(reason) => Failure { exit_code: 2, message: "{reason}" }
+    }
+  }
+
+  showings
+}
+
 fn run(command: Command) {
   output = match command {
     :explain(text) => explain.report(read_caps(text))
     :simplify(text) => "{syntax.format(standard.simplify(read_caps(text)))}\n"
+    :replay(text, options) =>
+      timeline.report(ledger.replay(read_caps(text), read_showings(options)), options.utc_offset)
   }
 
   io.write_stdout(output) catch e {

@@ -1,5 +1,5 @@
 // These tests run the real main on a simulated machine.
-import server/scenarios { CommandResult, run_command }
+import server/scenarios { CommandResult, run_command, write_file }
 
 fn with_tool(scene: fn()) { scenarios.run(main, autostart: false, scene) }
 
@@ -49,6 +49,73 @@ test "explain says when it takes several caps to guarantee one" with scenarios {
 test "simplify prints only the standard form" with scenarios {
   with_tool(() => {
     expect run_command("simplify 5/day@campaign,6/day,2/60m") == prints("2/1h,5/day@campaign")
+  })
+}
+
+test "replay says which showings were allowed, and when each ad is next" with scenarios {
+  input = """
+    # One morning, not quite in order
+    2027-01-06T09:00:00 banner
+    2027-01-06T09:59:59 banner
+    2027-01-06T09:20:30 banner
+
+    2027-01-06T10:00 banner
+    2027-01-06T10:05 video
+    """
+  expected = """
+    2027-01-06T09:00:00Z  banner  allowed
+    2027-01-06T09:20:30Z  banner  allowed
+    2027-01-06T09:59:59Z  banner  refused by 2/1h until 2027-01-06T10:00:00Z
+    2027-01-06T10:00:00Z  banner  allowed
+    2027-01-06T10:05:00Z  video   allowed
+
+    4 allowed, 1 refused
+
+    Earliest next showing, as of 2027-01-06T10:05:00Z:
+    banner        2027-01-06T10:20:30Z  set by 2/1h
+    video         2027-01-06T10:05:00Z  at once, as no cap is full
+    any other ad  2027-01-06T10:05:00Z  at once, as no cap is full
+    """
+  with_tool(() => {
+    write_file("times", input)
+    expect run_command("replay 2/1h,5/day@campaign times") == prints(expected)
+    expect run_command("replay 2/1h,5/day@campaign", input: input) == prints(expected)
+    expect run_command("replay 2/1h,5/day@campaign -", input: input) == prints(expected)
+  })
+}
+
+test "--utc-offset moves midnight" with scenarios {
+  input = "2027-01-06T23:00Z\r\n2027-01-07T04:59:59Z\r\n2027-01-07T00:00\r\n"
+  expected = """
+    2027-01-06T18:00:00-05:00  ad  allowed
+    2027-01-06T23:59:59-05:00  ad  refused by 1/day@campaign until 2027-01-07T00:00:00-05:00
+    2027-01-07T00:00:00-05:00  ad  allowed
+
+    2 allowed, 1 refused
+
+    Earliest next showing, as of 2027-01-07T00:00:00-05:00:
+    ad            2027-01-08T00:00:00-05:00  set by 1/day@campaign
+    any other ad  2027-01-08T00:00:00-05:00  set by 1/day@campaign
+    """
+  with_tool(() => {
+    expect run_command("replay 1/day@campaign --utc-offset -05:00", input: input)
+      == prints(expected)
+    expect run_command("replay 1/day --utc-offset Paris").exit_code == 2
+  })
+}
+
+test "an empty list holds nothing back" with scenarios {
+  with_tool(() => {
+    expect run_command("replay 1/day", input: "# nothing yet\n")
+      == prints("No showings are listed, so the first may happen at any time.")
+  })
+}
+
+test "a bad line or a missing file is named, and nothing is printed" with scenarios {
+  with_tool(() => {
+    expect run_command("replay 1/day", input: "2027-01-06T09:00\n\n2027-01-06T09:00 a b")
+      == refuses(1, "line 3: an ad's name must be one word")
+    expect run_command("replay 1/day missing") == refuses(2, `"missing": no such file or folder`)
   })
 }
 

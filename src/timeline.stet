@@ -1,0 +1,41 @@
+// Writes out a replay: each showing's verdict, and then when each ad could be shown next.
+import unicode
+import ./caps { Ad }
+import ./clock
+import ./ledger { Ledger, Outcome }
+import ./syntax
+
+fn verdict_row(outcome: Outcome, campaign: clock.Offset) -> List<Text> {
+  verdict = if outcome.wait is some(wait) {
+    "refused by {syntax.format_cap(wait.cap)} until {clock.format(wait.until, campaign)}"
+  } else {
+    "allowed"
+  }
+
+  [clock.format(outcome.showing.time, campaign), outcome.showing.ad.name, verdict]
+}
+
+fn next_row(replayed: Ledger, ad: Ad, campaign: clock.Offset) -> List<Text> {
+  wait = replayed.next(ad)
+    else return [ad.name, clock.format(replayed.now, campaign), "at once, as no cap is full"]
+  [ad.name, clock.format(wait.until, campaign), "set by {syntax.format_cap(wait.cap)}"]
+}
+
+pub fn report(replayed: Ledger, campaign: clock.Offset) -> Text {
+  outcomes = replayed.outcomes
+  if outcomes.is_empty() {
+    return "No showings are listed, so the first may happen at any time.\n"
+  }
+
+  var ads = Set<Ad>()
+  for outcome in outcomes { ads.add(outcome.showing.ad) }
+
+  // A listed ad's name is one word, so this one has never been shown.
+  ads.add(Ad { name: "any other ad" })
+
+  allowed = outcomes.count(outcome => outcome.wait is none)
+  var output = unicode.format_table(outcomes.map(outcome => verdict_row(outcome, campaign)), [])
+  output += "\n{allowed} allowed, {outcomes.size - allowed} refused\n"
+  output += "\nEarliest next showing, as of {clock.format(replayed.now, campaign)}:\n"
+  output + unicode.format_table(ads.map(ad => next_row(replayed, ad, campaign)), [])
+}
