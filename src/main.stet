@@ -61,7 +61,7 @@ fn run(command: Command) {
       timeline.report(ledger.replay(read_caps(text), read_showings(options)), options.utc_offset)
   }
 
-  io.write_stdout(output) catch e {
+  io.with_stdout(add => add(output)) catch e {
     fail Failure { exit_code: 3, message: "output was lost: {e}" }
   }
 }

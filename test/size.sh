@@ -1,0 +1,18 @@
+#!/bin/sh
+# Runs the built program, $PROGRAM, on far more input than anyone would write by hand.
+set -eu
+
+# A million showings of 50,000 ads, one a second, in reverse order. They touch 12 days, and the
+# campaign's cap fills on each of them.
+awk 'BEGIN {
+  for (n = 999999; n >= 0; n--)
+    printf "2027-01-%02dT%02d:%02d:%02d ad%d\n", 1 + n / 86400, n / 3600 % 24, n / 60 % 60, n % 60, n % 50000
+}' > times
+"$PROGRAM" replay 2/1h,40000/day@campaign times > out
+grep -qx '480000 allowed, 520000 refused' out
+grep -qx 'any other ad  2027-01-13T00:00:00Z  set by 40000/day@campaign' out
+
+# 5,000 caps of which none is redundant, since each allows a lower rate than those before it.
+caps=$(awk 'BEGIN { for (n = 1; n <= 5000; n++) printf "%s%d/%ds", (n > 1 ? "," : ""), n, n * n }')
+"$PROGRAM" simplify "$caps" > out
+[ "$(tr ',' '\n' < out | wc -l)" -eq 5000 ]
