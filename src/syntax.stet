@@ -1,6 +1,8 @@
 // Reads and writes cap strings, such as "2/1h,5/day@campaign".
 import ./caps { Cap, Count, Length, Period, Scope, Window }
 
+part proofs/syntax
+
 // From the largest to the smallest. A case's name is its letter in a cap string.
 pub table Unit | seconds: Length | noun: Str {
   d            | 86_400          | "day"
@@ -45,6 +47,8 @@ fn parse_window(text: Str) -> Window {
 }
 
 fn parse_cap(text: Str) -> Cap {
+  claim never panics
+
   (count, some(rest)) = text.cut('/') else fail Problem.not_a_cap
   (window, scope) = rest.cut('@')
   Cap {
@@ -55,11 +59,21 @@ fn parse_cap(text: Str) -> Cap {
 }
 
 pub fn parse(text: Str) -> List<Cap> {
+  spec pieces = text.parts(',')
+  claim every expected: List<Cap> {
+    if spell(pieces, expected) { succeeds and result == expected }
+  }
+
   var parsed = List<Cap>()
-  for part in text.split(',') {
+  for at, part in text.split(',').list() {
+    invariant parsed.size == at
+    invariant every expected: List<Cap> {
+      if spell(pieces, expected) { parsed == expected[..at] }
+    }
+
     written = part.trim()
     cap = parse_cap(written) catch problem {
-      fail InvalidCap { position: parsed.size + 1, written, problem }
+      fail InvalidCap { position: at + 1, written, problem }
     }
 
     parsed.push(cap)
@@ -97,4 +111,18 @@ pub fn format_cap(cap: Cap) -> Text {
   "{cap.count}/{format_window(cap.window)}{suffix}"
 }
 
-pub fn format(all_caps: [Cap]) -> Text { all_caps.map(cap => format_cap(cap)).join(",") }
+pub fn format(all_caps: [Cap]) -> Text {
+  claim if all_caps.size > 0 { parse(result) == all_caps }
+
+  pieces = all_caps.map(cap => format_cap(cap))
+  prove every at, cap in all_caps { not pieces[at].has(',') and spells(pieces[at], cap) } by {
+    cap_reads_back(cap)
+  }
+
+  prove spell(pieces, all_caps)
+  prove if all_caps.size > 0 { pieces.join(",").parts(',') == pieces } by {
+    split_undoes_join(pieces)
+  }
+
+  pieces.join(",")
+}
