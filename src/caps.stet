@@ -4,14 +4,17 @@ pub const day_seconds = 86_400
 pub const week_seconds = 604_800
 
 // This limit only keeps sums of window lengths well inside an Int.
-pub const max_window_days = 1_000_000_000
+pub const max_length = 1_000_000_000 * day_seconds
 
 pub type Count = Int where 1 <= it
-pub type Length = Int where 1 <= it <= max_window_days * day_seconds  // in seconds
+pub type Length = Int where 1 <= it <= max_length  // in seconds
 
 // Seconds since midnight at the start of Monday, January 1 of the year 1, so that every day and
 // every week begins at a multiple of its length. The range is the years 1 to 9999.
 pub type Time = Int where 0 <= it < 3_652_059 * day_seconds
+
+// Counted like a Time, but with room to add windows to one.
+pub type Second = Int where 0 <= it <= 1 << 60
 
 pub table Period | length: Length {
   day            | day_seconds
@@ -36,7 +39,7 @@ pub fn Window.length(self) -> Length {
 }
 
 // Returns the first second at which a showing at `then` no longer counts.
-pub fn Window.expiry(self, then: Int) -> Int {
+pub fn Window.expiry(self, then: Second) -> Int {
   match self {
     :sliding(length) => then + length
     :calendar(:day) => (then.floor_div(day_seconds) + 1) * day_seconds
@@ -45,7 +48,7 @@ pub fn Window.expiry(self, then: Int) -> Int {
 }
 
 // Returns the earliest second whose showings still count at `now`.
-pub fn Window.start(self, now: Int) -> Int {
+pub fn Window.start(self, now: Second) -> Int {
   match self {
     :sliding(length) => now - length + 1
     :calendar(_) => @expiry(now) - @length()

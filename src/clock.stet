@@ -1,6 +1,6 @@
 // Reads and writes times on the campaign's clock, which is a fixed distance from UTC.
 import time
-import ./caps { Time, day_seconds }
+import ./caps { Second, Time, day_seconds }
 
 // Minutes ahead of UTC.
 type OffsetMinutes = Int where -24 * 60 < it < 24 * 60
@@ -58,10 +58,8 @@ pub fn parse(text: Str, campaign: Offset) -> Time? {
   Time.of(midnight + of_day.ms_since_midnight() / 1000 + (campaign.minutes - written.minutes) * 60)
 }
 
-// `second` is counted like a Time, but a wait may end after the year 9999, where std's dates stop.
-pub fn format(second: Int, campaign: Offset) -> Text {
-  require second >= 0
-
+// A wait may end after the year 9999, where std's dates stop.
+pub fn format(second: Second, campaign: Offset) -> Text {
   days = second / day_seconds
   date = time.Date.from_day_number(days % days_in_400_years - days_before_1970)
   year = date.year + days / days_in_400_years * 400

@@ -27,6 +27,8 @@ fn describe(cap: Cap) -> Text {
 
 // Says why the cap at this position isn't in the standard form, or returns none if it is.
 fn redundancy(written: [Cap], at: Int, kept: [Cap]) -> Text? {
+  require 0 <= at < written.size
+
   cap = written[at]
   if written[..at].has(cap) { return "it repeats an earlier cap" }
   if kept.has(cap) { return none }

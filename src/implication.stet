@@ -1,5 +1,5 @@
 // Decides whether some caps guarantee another.
-import ./caps { Ad, Cap, Count, Scope, Showing, Window, week_seconds }
+import ./caps { Ad, Cap, Count, Scope, Second, Showing, Window, max_length, week_seconds }
 import ./meaning { counts_at, guarantee, is_in_scope, obeys, obeys_all, used }
 
 part proofs/implication
@@ -49,18 +49,21 @@ pub fn implies(source: Cap, target: Cap) -> Bool {
 
 // Shows an ad as fast as `sources` allow from the second `start`, and returns when the showing
 // after the first `count` happens. No other schedule gets there sooner.
-fn earliest_excess(sources: [Cap], start: Int, count: Count) -> Int {
+fn earliest_excess(sources: [Cap], start: Int, count: Count) -> Second {
+  require 0 <= start < week_seconds, count <= max_combined_count
   claim at_most(sources, start, result, count)
 
   var times = List<Int>()
   for shown in 0..count + 1 {
     invariant times.size == shown
     invariant every i in 0..shown { at_most(sources, start, times[i], i) }
+    invariant every i in 0..shown { 0 <= times[i] <= start + i * max_length }
 
     var time = start
     proof empty_stretch(sources, start, shown)
     for source in sources {
       invariant at_most(sources, start, time, shown)
+      invariant 0 <= time <= start + shown * max_length
 
       if source.count > shown { continue }
       blocker = times[shown - source.count]
@@ -76,6 +79,7 @@ fn earliest_excess(sources: [Cap], start: Int, count: Count) -> Int {
 
 // Returns true if the sliding caps among `sources` are enough, wherever the window falls.
 fn sliding_caps_imply(sources: [Cap], target: Cap) -> Bool {
+  require target.count <= max_combined_count
   proved require every source in sources { is_within(target.scope, source.scope) }
   claim if result { guarantee(sources, target) }
 
@@ -89,6 +93,7 @@ fn sliding_caps_imply(sources: [Cap], target: Cap) -> Bool {
 
 // Tries the target's window at each second of a week, after which every reset repeats.
 fn imply_all_week(sources: [Cap], target: Cap) -> Bool {
+  require target.count <= max_combined_count
   proved require every source in sources { is_within(target.scope, source.scope) }
   claim if result { guarantee(sources, target) }
 

@@ -1,11 +1,11 @@
 // Decides which showings are allowed, and when the next one could be.
-import ./caps { Ad, Cap, Scope, Showing, Time }
+import ./caps { Ad, Cap, Scope, Second, Showing, Time }
 import ./meaning { counts_at, has_room, is_full, is_in_scope, obeys, obeys_all, used }
 
 part proofs/ledger
 
 // The ad can next be shown at the second `until`, and `cap` is what holds it back until then.
-pub data Wait { until: Int, cap: Cap }
+pub data Wait { until: Second, cap: Cap }
 
 // The showing was allowed if there's no wait.
 pub data Outcome { showing: Showing, wait: Wait? }
@@ -41,7 +41,7 @@ fn Times.add(edit self, showing: Showing) {
 
 // Returns the first second from `now` on at which the cap has room. `times` are those that it
 // limits.
-fn reopening(cap: Cap, times: [Time], now: Time) -> Int {
+fn reopening(cap: Cap, times: [Time], now: Time) -> Second {
   proved require is_in_order(times, now)
   claim result >= now
   claim every second: Int {
@@ -100,7 +100,7 @@ fn Times.wait(
   proved require is_index_of(self, history, now)
   claim is_exact(result, history, all_caps, ad, now)
 
-  var longest: Wait? = none, until: Int = now
+  var longest: Wait? = none, until: Second = now
   for at, cap in all_caps {
     invariant until >= now and (longest is none) == (until == now)
     invariant if longest is some(wait) {
