@@ -21,3 +21,10 @@ test "simplifying again changes nothing" (small_caps: List<SmallCap>) {
   once = simplify(small_caps.map(small => small.cap()))
   expect simplify(once) == once
 }
+
+test "the model can break each cap that's kept" (a: SmallCap, b: SmallCap, c: SmallCap) {
+  kept = simplify([a.cap(), b.cap(), c.cap()])
+  for cap in kept {
+    expect model.can_break(kept.filter(other => other != cap), cap)
+  }
+}
