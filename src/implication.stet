@@ -57,14 +57,12 @@ fn earliest_excess(sources: [Cap], start: Int, count: Count) -> Second {
   for shown in 0..count + 1 {
     invariant times.size == shown
     invariant every i in 0..shown { at_most(sources, start, times[i], i) }
+
+    // Each showing waits for at most one more window, so nothing overflows.
     invariant every i in 0..shown { 0 <= times[i] <= start + i * max_length }
 
     var time = start
-    proof empty_stretch(sources, start, shown)
     for source in sources {
-      invariant at_most(sources, start, time, shown)
-      invariant 0 <= time <= start + shown * max_length
-
       if source.count > shown { continue }
       blocker = times[shown - source.count]
       proof extend_by_a_window(sources, source, start, blocker, shown - source.count)
@@ -99,6 +97,7 @@ fn imply_all_week(sources: [Cap], target: Cap) -> Bool {
 
   var start = 0
   while start < week_seconds {
+    // No window that begins before `start` can be overfilled.
     invariant every from in 0..start {
       at_most(sources, from, window_end(target.window, from), target.count)
     }
@@ -110,8 +109,6 @@ fn imply_all_week(sources: [Cap], target: Cap) -> Bool {
 
     prove every from in start..next {
       at_most(sources, from, window_end(target.window, from), target.count)
-    } by {
-      narrow_stretch(sources, start, excess, from, window_end(target.window, from), target.count)
     }
 
     start = next

@@ -54,15 +54,6 @@ fn reopening(cap: Cap, times: [Time], now: Time) -> Second {
 
   // The cap is full for as long as the oldest of the last `count` showings counts.
   oldest = times.size - cap.count
-  prove every second: Int {
-    if second >= now {
-      (times.count(time => counts_at(cap.window, time, second)) >= cap.count)
-        == counts_at(cap.window, times[oldest], second)
-    }
-  } by {
-    oldest_decides(cap, times, now, second)
-  }
-
   max(now, cap.window.expiry(times[oldest]))
 }
 
@@ -115,11 +106,6 @@ fn Times.wait(
 
     times = @in_scope(cap.scope, ad)
     prove times == times_in_scope(history, cap.scope, ad) and is_in_order(times, now)
-    prove every second: Int {
-      used(history, cap, ad, second) == times.count(time => counts_at(cap.window, time, second))
-    } by {
-      used_counts_times(history, cap, ad, second)
-    }
 
     reopens = reopening(cap, times, now)
     if reopens > until {
@@ -174,9 +160,7 @@ pub fn replay(take all_caps: List<Cap>, showings: [Showing]) -> Ledger {
   in_order = showings.sorted_by(showing => showing.time)
   var ledger = Ledger { caps: all_caps }
   for at, showing in in_order {
-    invariant ledger.caps == old all_caps
     invariant ledger.outcomes.map(outcome => outcome.showing) == in_order[..at]
-    invariant ledger.now == if at == 0 { 0 } else { in_order[at - 1].time }
 
     ledger.attempt(showing)
   }

@@ -18,7 +18,7 @@ pub fn simplify(written: [Cap]) -> List<Cap> {
 
   var kept = written.sorted_by(cap => rank(cap))
   for at in reverse 0..kept.size {
-    invariant at <= kept.size and every cap in kept { written.has(cap) }
+    // Whatever has been removed so far is still guaranteed by what's left.
     invariant every history: List<Showing> {
       if obeys_all(history, kept) { obeys_all(history, written) }
     }

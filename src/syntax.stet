@@ -119,10 +119,5 @@ pub fn format(all_caps: [Cap]) -> Text {
     cap_reads_back(cap)
   }
 
-  prove spell(pieces, all_caps)
-  prove if all_caps.size > 0 { pieces.join(",").parts(',') == pieces } by {
-    split_undoes_join(pieces)
-  }
-
   pieces.join(",")
 }

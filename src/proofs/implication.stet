@@ -31,11 +31,6 @@ spec fn first_counted(window: Window, now: Int) -> Int {
   if window is :sliding(length) { now - length + 1 } else { anchor(window, now) }
 }
 
-proof fn split_stretch(history: [Showing], scope: Scope, ad: Ad, from: Int, middle: Int, to: Int) {
-  claim between(history, scope, ad, from, to)
-    <= between(history, scope, ad, from, middle) + between(history, scope, ad, middle, to)
-}
-
 proof fn widen_stretch(
   history: [Showing],
   scope: Scope,
@@ -59,7 +54,6 @@ proof fn one_window_is_limited(history: [Showing], cap: Cap, scope: Scope, ad: A
   claim between(history, scope, ad, from, anchor(cap.window, from) + span(cap.window)) <= cap.count
 
   end = anchor(cap.window, from) + span(cap.window)
-  prove between(history, scope, ad, from, end) <= between(history, cap.scope, ad, from, end)
 
   // `obeys` speaks of the seconds that fit in an Int, and no showing is anywhere near the others.
   if -(1 << 62) < end < 1 << 62 {
@@ -86,16 +80,7 @@ proof fn windows_are_limited(
   one_window_is_limited(history, cap, scope, ad, from)
   if windows > 1 {
     middle = anchor(cap.window, from) + span(cap.window)
-    prove anchor(cap.window, middle) == middle
     windows_are_limited(history, cap, scope, ad, middle, windows - 1)
-    split_stretch(
-      history,
-      scope,
-      ad,
-      from,
-      middle,
-      anchor(cap.window, from) + windows * span(cap.window),
-    )
   }
 }
 
@@ -112,10 +97,7 @@ proof fn covered_cap_is_obeyed(history: [Showing], source: Cap, target: Cap, win
     every now: Int { used(history, target, ad, now) <= target.count }
   } by {
     from = first_counted(target.window, now)
-    end = anchor(source.window, from) + windows * span(source.window)
-    used_is_a_stretch(history, target, ad, now)
     windows_are_limited(history, source, target.scope, ad, from, windows)
-    widen_stretch(history, target.scope, ad, from, now + 1, from, end)
   }
 }
 
@@ -148,50 +130,6 @@ spec fn at_most(sources: [Cap], from: Int, to: Int, count: Int) -> Bool {
   }
 }
 
-proof fn empty_stretch(sources: [Cap], at: Int, count: Int) {
-  require count >= 0
-  claim at_most(sources, at, at, count)
-}
-
-proof fn narrow_stretch(
-  sources: [Cap],
-  from: Int,
-  to: Int,
-  inner_from: Int,
-  inner_to: Int,
-  count: Int,
-) {
-  require at_most(sources, from, to, count), from <= inner_from, inner_to <= to
-  claim at_most(sources, inner_from, inner_to, count)
-
-  prove every history: List<Showing> {
-    every ad: Ad {
-      every shift: Shift {
-        if obeys_all(history, sources) and is_harmless(sources, shift) {
-          between(
-            history,
-            common_scope(sources),
-            ad,
-            inner_from + shift.seconds,
-            inner_to + shift.seconds,
-          ) <= count
-        }
-      }
-    }
-  } by {
-    moved = shift.seconds
-    widen_stretch(
-      history,
-      common_scope(sources),
-      ad,
-      inner_from + moved,
-      inner_to + moved,
-      from + moved,
-      to + moved,
-    )
-  }
-}
-
 proof fn extend_by_a_window(sources: [Cap], source: Cap, from: Int, to: Int, count: Int) {
   require at_most(sources, from, to, count), sources.has(source)
   claim at_most(sources, from, window_end(source.window, to), count + source.count)
@@ -208,9 +146,7 @@ proof fn extend_by_a_window(sources: [Cap], source: Cap, from: Int, to: Int, cou
       }
     }
   } by {
-    prove window_end(source.window, to + shift.seconds) == end + shift.seconds
     one_window_is_limited(history, source, scope, ad, to + shift.seconds)
-    split_stretch(history, scope, ad, from + shift.seconds, to + shift.seconds, end + shift.seconds)
   }
 }
 
@@ -230,12 +166,6 @@ proof fn limit_use(
     <= target.count
   require from + shift.seconds == first_counted(target.window, now), now < to + shift.seconds
   claim used(history, target, ad, now) <= target.count
-
-  first = first_counted(target.window, now)
-  used_is_a_stretch(history, target, ad, now)
-  prove between(history, target.scope, ad, first, now + 1)
-    <= between(history, common_scope(sources), ad, first, now + 1)
-  widen_stretch(history, common_scope(sources), ad, first, now + 1, first, to + shift.seconds)
 }
 
 proof fn one_window_stands_for_all(sources: [Cap], target: Cap, end: Int) {

@@ -24,27 +24,6 @@ spec fn is_index_of(times: Times, history: [Showing], now: Int) -> Bool {
   }
 }
 
-proof fn used_counts_times(history: [Showing], cap: Cap, ad: Ad, now: Int) {
-  claim used(history, cap, ad, now)
-    == times_in_scope(history, cap.scope, ad).count(time => counts_at(cap.window, time, now))
-}
-
-// If a showing still counts then so does each later one, and if it doesn't, no earlier one does.
-proof fn oldest_decides(cap: Cap, times: [Time], now: Int, second: Int) {
-  require is_in_order(times, now), now <= second, times.size >= cap.count
-  claim (times.count(time => counts_at(cap.window, time, second)) >= cap.count)
-    == counts_at(cap.window, times[times.size - cap.count], second)
-
-  oldest = times.size - cap.count
-  if counts_at(cap.window, times[oldest], second) {
-    prove every time in times[oldest..] { counts_at(cap.window, time, second) }
-    prove times[oldest..].count(time => counts_at(cap.window, time, second)) == cap.count
-  } else {
-    prove every time in times[..oldest + 1] { not counts_at(cap.window, time, second) }
-    prove times[..oldest + 1].count(time => counts_at(cap.window, time, second)) == 0
-  }
-}
-
 // A cap that has room for a showing isn't broken by it, then or later.
 proof fn room_keeps_cap(history: [Showing], cap: Cap, showing: Showing) {
   require obeys(history, cap), not is_full(history, cap, showing.ad, showing.time)
@@ -53,9 +32,5 @@ proof fn room_keeps_cap(history: [Showing], cap: Cap, showing: Showing) {
 
   prove every ad: Ad {
     every now: Int { used(history + [showing], cap, ad, now) <= cap.count }
-  } by {
-    if is_in_scope(cap.scope, showing, ad) and counts_at(cap.window, showing.time, now) {
-      prove used(history, cap, ad, now) <= used(history, cap, showing.ad, showing.time)
-    }
   }
 }

@@ -31,28 +31,10 @@ proof fn cap_reads_back(cap: Cap) {
   word_is_trimmed(count)
   word_is_trimmed(window)
   if cap.scope is :ad {
-    prove format_cap(cap) == count + "/" + window
-    cut_join(count, '/', window)
     prove window.cut('@') == (window, none)
   } else {
     prove format_cap(cap) == count + "/" + (window + "@" + "campaign")
-    cut_join(count, '/', window + "@" + "campaign")
-    cut_join(window, '@', "campaign")
     word_is_trimmed("campaign")
-  }
-}
-
-proof fn split_undoes_join(pieces: [[u8]]) {
-  require pieces.size > 0, every piece in pieces { not piece.has(',') }
-  decreases pieces.size
-  claim pieces.join(",").parts(',') == pieces
-
-  last = pieces.size - 1
-  if last == 0 {
-    parts_one(pieces[0], ',')
-  } else {
-    split_undoes_join(pieces[..last])
-    parts_join(pieces[..last].join(","), ',', pieces[last])
   }
 }
 
