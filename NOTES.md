@@ -1,9 +1,9 @@
 # Notes
 
 ## Open questions about the spec
-- **Whose midnight, and is there daylight saving?** The spec doesn't say. Here the clock never
-  changes, so every day has 24 hours. That matters when caps are removed: `5/24h` guarantees `5/day`
-  here, but wouldn't on a day of 25 hours.
+- **Whose midnight, and is there daylight saving?** The spec doesn't say. Here the clock is
+  UTC or a fixed offset from it, so every day has 24 hours. That matters when caps are removed:
+  `5/24h` guarantees `5/day` here, but wouldn't on a day of 25 hours.
 - **Does a count of 0 mean "never" or "no limit"?** Ad systems differ, so it's refused.
 - **How many ads can a campaign have?** Any number, so caps on each ad never guarantee a cap on the
   campaign.
@@ -17,3 +17,23 @@
 5. A cap is removed only when the remaining caps guarantee it.
 6. The standard form reads back as the same caps, and doesn't depend on how they were ordered or
    spelled.
+
+## Other rules
+- Spaces around a cap's count, window and scope are ignored. Letters are lower case, so that `1M`
+  isn't taken for a month, and a sliding window has one unit: `90m`, not `1h30m`.
+- An empty string, or an empty cap between commas, is refused.
+- A count can be up to 2^63 - 1, and a sliding window up to a billion days.
+- The standard form has caps on each ad before the campaign's, then shorter windows first, then
+  sliding before resetting. It leaves out `@ad`, and uses the largest unit that divides a window,
+  except that one day is `24h`, so that it isn't mistaken for `day`.
+- A listed time is in the years 1 to 9999. Its seconds may be left out, and a fraction is refused.
+- An ad's name is one word that doesn't begin with `+`, `-` or `#`, and is compared byte for byte. A
+  line with no name is a showing of the ad called `ad`.
+- Blank lines are skipped, and a word that begins with `#` starts a comment.
+- One bad line stops the replay before anything is printed.
+- The list needn't be sorted. Showings in the same second are tried in the order listed, and any
+  number of them may be allowed.
+- The next showing is worked out from the latest listed time, even if that showing was refused. If
+  no cap is full then, the answer is that same second, and no cap is named.
+- `replay` uses the caps as written, redundant or not. If several set the same time, it names the
+  first.
