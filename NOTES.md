@@ -29,7 +29,8 @@
 - A listed time is in the years 1 to 9999. Its seconds may be left out, and a fraction is refused.
 - An ad's name is one word that doesn't begin with `+`, `-` or `#`, and is compared byte for byte. A
   line with no name is a showing of the ad called `ad`.
-- Blank lines are skipped, and a word that begins with `#` starts a comment.
+- Blank lines are skipped, and a word that begins with `#` starts a comment. Any Unicode space,
+  such as a no-break space, separates a line's words.
 - One bad line stops the replay before anything is printed.
 - The list needn't be sorted. Showings in the same second are tried in the order listed, and any
   number of them may be allowed.

@@ -10,15 +10,18 @@ pub table Problem | message: Str {
   extra_words     | "an ad's name must be one word"
 }
 
+// Any Unicode space ends a word, or a pasted no-break space would make an ad that looks like
+// another.
+fn words_before_comment(text: Str) -> List<Str> {
+  var words = unicode.words(text)
+  if words.find_where(word => word.starts_with("#")) is some(at) { words.truncate(at) }
+  words
+}
+
 // Returns none for a line that's blank or only a comment.
 pub fn parse_line(line: [u8], campaign: clock.Offset) -> Showing? {
   text = line.utf8() else fail Problem.not_utf8
-  var words = List<Str>()
-  for word in unicode.trim(text).words() {
-    if word.starts_with("#") { break }
-    words.push(word)
-  }
-
+  words = words_before_comment(text)
   first = try words.first()
   time = clock.parse(first, campaign) else fail Problem.bad_time
   name = words.get(1) else "ad"

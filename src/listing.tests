@@ -8,7 +8,12 @@ test "a line has a time, and may name an ad" {
 }
 
 test "a pasted no-break space doesn't make another ad" {
-  expect read_line("0001-01-01T00:00 a\u{a0}")?.ad == Ad { name: "a" }
+  rest = each(" a\u{a0}", " a\u{a0} # note", " a\u{a0}# note", " \u{a0}a", "\u{a0}a", "\u{3000}a")
+  expect read_line("0001-01-01T00:00{rest}")?.ad == Ad { name: "a" }
+}
+
+test "a name is one word, whichever spaces are in it" {
+  expect read_line("0001-01-01T00:00 any\u{a0}other\u{a0}ad") fails :extra_words
 }
 
 test "blank lines and comments are skipped" {
