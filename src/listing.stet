@@ -10,6 +10,22 @@ pub table Problem | message: Str {
   extra_words     | "an ad's name must be one word"
 }
 
+// Whether the line ends, or its comment begins, at this word.
+spec fn has_ended(words: [Str], at: Int) -> Bool {
+  word = words.get(at) else return true
+  word.starts_with("#")
+}
+
+spec fn lists(words: [Str], showing: Showing, campaign: clock.Offset) -> Bool {
+  not has_ended(words, 0)
+    and clock.parse(words[0], campaign) == showing.time
+    and if has_ended(words, 1) {
+      showing.ad.name == "ad"
+    } else {
+      showing.ad.name == words[1] and has_ended(words, 2)
+    }
+}
+
 // Any Unicode space ends a word, or a pasted no-break space would make an ad that looks like
 // another.
 fn words_before_comment(text: Str) -> List<Str> {
@@ -20,6 +36,16 @@ fn words_before_comment(text: Str) -> List<Str> {
 
 // Returns none for a line that's blank or only a comment.
 pub fn parse_line(line: [u8], campaign: clock.Offset) -> Showing? {
+  // The first word is the time and the second is the name, with not a byte of it changed.
+  claim if succeeds and result is some(showing) {
+    line.utf8() is some(text) and lists(unicode.words(text), showing, campaign)
+  }
+
+  // No showing is skipped.
+  claim if succeeds and result is none {
+    line.utf8() is some(text) and has_ended(unicode.words(text), 0)
+  }
+
   text = line.utf8() else fail Problem.not_utf8
   words = words_before_comment(text)
   first = try words.first()

@@ -7,6 +7,12 @@ test "a line has a time, and may name an ad" {
     == Showing { time: 60, ad: Ad { name: "ad" } }
 }
 
+test "a name is kept byte for byte" {
+  name =
+    each("Banner", "BANNER", "caf\u{e9}", "cafe\u{301}", "\u{ff42}anner", "007", "a-b_c.", "'a'")
+  expect read_line("0001-01-01T00:00 {name}")?.ad == Ad { name }
+}
+
 test "a pasted no-break space doesn't make another ad" {
   rest = each(" a\u{a0}", " a\u{a0} # note", " a\u{a0}# note", " \u{a0}a", "\u{a0}a", "\u{3000}a")
   expect read_line("0001-01-01T00:00{rest}")?.ad == Ad { name: "a" }

@@ -104,6 +104,25 @@ test "--utc-offset moves midnight" with scenarios {
   })
 }
 
+test "names that differ only in case are different ads" with scenarios {
+  input = "2027-01-06T09:00 banner\n2027-01-06T09:01 Banner\n2027-01-06T09:02 Banner\n"
+  expected = """
+    2027-01-06T09:00:00Z  banner  allowed
+    2027-01-06T09:01:00Z  Banner  allowed
+    2027-01-06T09:02:00Z  Banner  refused by 1/1h until 2027-01-06T10:01:00Z
+
+    2 allowed, 1 refused
+
+    Earliest next showing, as of 2027-01-06T09:02:00Z:
+    banner        2027-01-06T10:00:00Z  set by 1/1h
+    Banner        2027-01-06T10:01:00Z  set by 1/1h
+    any other ad  2027-01-06T09:02:00Z  at once, as no cap is full
+    """
+  with_tool(() => {
+    expect run_command("replay 1/1h", input: input) == prints(expected)
+  })
+}
+
 test "an empty list holds nothing back" with scenarios {
   with_tool(() => {
     expect run_command("replay 1/day", input: "# nothing yet\n")
