@@ -2,6 +2,7 @@
 import unicode
 import ./caps { Cap, Window }
 import ./implication
+import ./meaning { guarantee }
 import ./standard
 import ./syntax
 
@@ -25,16 +26,38 @@ fn describe(cap: Cap) -> Text {
   "at most {cap.count.with_noun("showing")} {scope} {describe_window(cap.window)}"
 }
 
+type Redundancy = repeated | guaranteed_by(Cap) | guaranteed_together
+
 // Says why the cap at this position isn't in the standard form, or returns none if it is.
-fn redundancy(written: [Cap], at: Int, kept: [Cap]) -> Text? {
+fn redundancy(written: [Cap], at: Int, kept: [Cap]) -> Redundancy? {
   require 0 <= at < written.size
+  proved require kept == standard.simplify(written)
+  claim (result is :repeated) == written[..at].has(written[at])
+  claim (result is none) == (kept.has(written[at]) and not written[..at].has(written[at]))
+
+  // A cap that's named is one that stays, and is enough by itself.
+  claim if result is :guaranteed_by(source) {
+    kept.has(source) and guarantee([source], written[at])
+  }
+
+  claim if result is :guaranteed_together {
+    guarantee(kept, written[at]) and not kept.any(other => implication.implies(other, written[at]))
+  }
 
   cap = written[at]
-  if written[..at].has(cap) { return "it repeats an earlier cap" }
+  if written[..at].has(cap) { return :repeated }
   if kept.has(cap) { return none }
-  source = kept.first_where(other => implication.implies(other, cap))
-    else return "the remaining caps together guarantee it"
-  "{syntax.format_cap(source)} guarantees it"
+  source =
+    kept.first_where(other => implication.implies(other, cap)) else return :guaranteed_together
+  :guaranteed_by(source)
+}
+
+fn describe_redundancy(reason: Redundancy) -> Text {
+  match reason {
+    :repeated => "it repeats an earlier cap"
+    :guaranteed_by(source) => "{syntax.format_cap(source)} guarantees it"
+    :guaranteed_together => "the remaining caps together guarantee it"
+  }
 }
 
 pub fn report(written: [Cap]) -> Text {
@@ -42,7 +65,9 @@ pub fn report(written: [Cap]) -> Text {
   var rows = List<List<Text>>()
   for at, cap in written {
     rows.push([syntax.format_cap(cap), describe(cap)])
-    if redundancy(written, at, kept) is some(reason) { rows.push(["", "redundant: {reason}"]) }
+    if redundancy(written, at, kept) is some(reason) {
+      rows.push(["", "redundant: {describe_redundancy(reason)}"])
+    }
   }
 
   "{unicode.format_table(rows, [])}\nStandard form: {syntax.format(kept)}\n"
