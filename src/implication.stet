@@ -120,8 +120,9 @@ fn imply_all_week(sources: [Cap], target: Cap) -> Bool {
 
 // Returns true if it can show that `sources` guarantee `target`.
 pub fn is_guaranteed(sources: [Cap], target: Cap) -> Bool {
-  claim if result { guarantee(sources, target) }
+  claim if result { guarantee(sources, target) and not sources.is_empty() }
 
+  if sources.is_empty() { return false }
   if sources.any(source => implies(source, target)) { return true }
   if target.count > max_combined_count { return false }
   relevant = sources.filter(source => covers(source.scope, target.scope))

@@ -40,6 +40,18 @@ test "one cap implies another just when the model can't break it" (
   expect implies(source.cap(), target.cap()) == not model.can_break([source.cap()], target.cap())
 }
 
+// Multiplying both counts by the same number doesn't change whether one cap guarantees the other.
+test "counts above 1,000 are compared as exactly as small ones" (
+  source: SmallCap,
+  target: SmallCap,
+) {
+  factor = each(1001, Int.max_value() / 9)
+  large_source = Cap { ..source.cap(), count: source.cap().count * factor }
+  large_target = Cap { ..target.cap(), count: target.cap().count * factor }
+  expect is_guaranteed([large_source], large_target)
+    == not model.can_break([source.cap()], target.cap())
+}
+
 test "sliding caps combine" {
   expect follows("1/10m,3/1h", "4/70m")
   expect not follows(each("1/10m", "3/1h"), "4/70m")

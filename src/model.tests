@@ -21,6 +21,17 @@ pub fn SmallCap.cap(self) -> Cap {
   Cap { count: @count, window, scope: @scope }
 }
 
+// A count above 1,000 is only compared with other caps one at a time, so these fall on both sides.
+table Scale       | factor: Int {
+  one             | 1
+  near_the_limit  | 125
+  above_the_limit | 1001
+}
+
+pub data ScaledCap { small: SmallCap, scale: Scale }
+
+pub fn ScaledCap.cap(self) -> Cap { Cap { ..@small.cap(), count: @small.count * @scale.factor } }
+
 // Whether the cap has no room for another showing of this ad. Nothing in `shown` is after `now`.
 pub fn is_full(cap: Cap, shown: [Showing], ad: Ad, now: Int) -> Bool {
   counted = shown.count(showing => {

@@ -3,25 +3,49 @@ import ./caps { Cap, Showing }
 import ./implication
 import ./meaning { obeys_all }
 
+// The order that NOTES.md gives.
+spec fn comes_before(a: Cap, b: Cap) -> Bool {
+  if a.scope != b.scope { return a.scope is :ad }
+  if a.window.length() != b.window.length() { return a.window.length() < b.window.length() }
+  if a.window != b.window { return a.window is :sliding(_) }
+  a.count < b.count
+}
+
+spec fn is_in_order(all_caps: [Cap]) -> Bool { all_caps.strictly_sorted(comes_before) }
+
+spec fn have_same_caps(a: [Cap], b: [Cap]) -> Bool {
+  (every cap in a { b.has(cap) }) and every cap in b { a.has(cap) }
+}
+
 // Caps on each ad come first, then shorter windows, and then sliding ones. Different caps never
 // tie.
 fn rank(cap: Cap) -> (Bool, Int, Bool, Int) {
   (cap.scope is :campaign, cap.window.length(), cap.window is :calendar(_), cap.count)
 }
 
-// Sorts the caps, and removes each one that the rest are shown to guarantee.
-pub fn simplify(written: [Cap]) -> List<Cap> {
-  claim every cap in result { written.has(cap) }
+fn sorted_without_repeats(written: [Cap]) -> List<Cap> {
+  claim is_in_order(result) and have_same_caps(result, written)
 
-  // The result allows just the same showings, so it's neither looser nor stricter.
-  claim every history: List<Showing> { obeys_all(history, result) == obeys_all(history, written) }
+  var sorted = written.sorted_by(cap => rank(cap))
+  sorted.dedup()
+  sorted
+}
 
-  var kept = written.sorted_by(cap => rank(cap))
+// Removes each cap that the rest are shown to guarantee, starting with the last.
+fn without_redundant(all_caps: [Cap]) -> List<Cap> {
+  claim every cap in result { all_caps.has(cap) }
+  claim every history: List<Showing> { obeys_all(history, result) == obeys_all(history, all_caps) }
+  claim if is_in_order(all_caps) { is_in_order(result) }
+  claim result.is_empty() == all_caps.is_empty()
+
+  var kept = copy all_caps
   for at in reverse 0..kept.size {
     // Whatever has been removed so far is still guaranteed by what's left.
     invariant every history: List<Showing> {
-      if obeys_all(history, kept) { obeys_all(history, written) }
+      if obeys_all(history, kept) { obeys_all(history, all_caps) }
     }
+
+    invariant if is_in_order(all_caps) { is_in_order(kept) }
 
     // Each cap is judged without those that have gone, so two caps can't remove each other.
     candidate = kept.remove(at)
@@ -29,4 +53,25 @@ pub fn simplify(written: [Cap]) -> List<Cap> {
   }
 
   kept
+}
+
+// Sorts the caps, and removes each one that the rest are shown to guarantee.
+pub fn simplify(written: [Cap]) -> List<Cap> {
+  claim every cap in result { written.has(cap) }
+  claim is_in_order(result)
+
+  // There's always something to print, since an empty string wouldn't read back.
+  claim result.is_empty() == written.is_empty()
+
+  // The result allows just the same showings, so it's neither looser nor stricter.
+  claim every history: List<Showing> { obeys_all(history, result) == obeys_all(history, written) }
+
+  without_redundant(sorted_without_repeats(written))
+}
+
+pub proof fn order_and_repeats_make_no_difference(a: [Cap], b: [Cap]) {
+  require have_same_caps(a, b)
+  claim simplify(a) == simplify(b)
+
+  same_members_sorted(sorted_without_repeats(a), sorted_without_repeats(b), comes_before)
 }

@@ -1,5 +1,5 @@
 import random
-import ./model { SmallCap }
+import ./model { ScaledCap, SmallCap }
 import ./syntax
 
 fn simplified(text: Str) -> Text { syntax.format(simplify(syntax.parse(text))) }
@@ -26,5 +26,29 @@ test "the model can break each cap that's kept" (a: SmallCap, b: SmallCap, c: Sm
   kept = simplify([a.cap(), b.cap(), c.cap()])
   for cap in kept {
     expect model.can_break(kept.filter(other => other != cap), cap)
+  }
+}
+
+test "order and repeats make no difference to counts above 1,000" {
+  pieces = syntax.parse("1001/1h,2002/2h,2001/2h,1001/1h@campaign,5000/day")
+  var rng = random.new(each(0..20)), shuffled = pieces + pieces.first_items(each(0, 2, 5))
+  rng.shuffle(edit shuffled)
+  expect syntax.format(simplify(shuffled)) == "2001/2h,5000/day,1001/1h@campaign"
+}
+
+test "one of two equal caps stays, however large" {
+  count = each(1000, 1001, Int.max_value())
+  expect simplified("{count}/1h,{count}/60m") == "{count}/1h"
+}
+
+test "a mix of large and small counts has one standard form" (scaled: List<ScaledCap>, seed: u32) {
+  written = scaled.map(each_cap => each_cap.cap())
+  kept = simplify(written)
+  var shuffled = written + written, rng = random.new(seed)
+  rng.shuffle(edit shuffled)
+  expect simplify(shuffled) == kept
+  expect simplify(kept) == kept
+  for cap in kept {
+    expect not kept.any(other => other != cap and implication.implies(other, cap))
   }
 }
