@@ -15,13 +15,21 @@ pub spec fn allowed(outcomes: [Outcome]) -> [Showing] {
   outcomes.filter(outcome => outcome.wait is none).map(outcome => outcome.showing)
 }
 
+pub spec fn is_first_full(history: [Showing], all_caps: [Cap], cap: Cap, ad: Ad, now: Int) -> Bool {
+  any at in 0..all_caps.size {
+    all_caps[at] == cap
+      and is_full(history, cap, ad, now)
+      and has_room(history, all_caps[..at], ad, now)
+  }
+}
+
 // There's no wait if every cap has room now. Otherwise every cap has room when the wait ends, and
-// the one that it names is full at each second before that.
+// the one that it names is full at each second before that. If several are, it names the first.
 pub spec fn is_exact(wait: Wait?, history: [Showing], all_caps: [Cap], ad: Ad, now: Int) -> Bool {
   Wait { until, cap } = wait else return has_room(history, all_caps, ad, now)
   now < until
     and has_room(history, all_caps, ad, until)
-    and all_caps.has(cap)
+    and is_first_full(history, all_caps, cap, ad, until - 1)
     and every second in now..until { is_full(history, cap, ad, second) }
 }
 
@@ -92,11 +100,14 @@ fn Times.wait(
   claim is_exact(result, history, all_caps, ad, now)
 
   var longest: Wait? = none, until: Second = now
+  spec var named_at = 0
   for at, cap in all_caps {
     invariant until >= now and (longest is none) == (until == now)
     invariant if longest is some(wait) {
       wait.until == until
-        and all_caps.has(wait.cap)
+        and 0 <= named_at < at
+        and all_caps[named_at] == wait.cap
+        and has_room(history, all_caps[..named_at], ad, until - 1)
         and every second in now..until { is_full(history, wait.cap, ad, second) }
     }
 
@@ -111,6 +122,7 @@ fn Times.wait(
     if reopens > until {
       until = reopens
       longest = Wait { until, cap }
+      spec named_at = at
     }
   }
 
@@ -151,6 +163,11 @@ fn Ledger.attempt(edit self, showing: Showing) {
 pub fn replay(take all_caps: List<Cap>, showings: [Showing]) -> Ledger {
   claim result.caps == old all_caps
   claim is_permutation(result.outcomes.map(outcome => outcome.showing), showings)
+  claim keeps_ties(
+    result.outcomes.map(outcome => outcome.showing),
+    showings,
+    (a, b) => a.time < b.time,
+  )
   claim every at in 1..result.outcomes.size {
     result.outcomes[at - 1].showing.time <= result.outcomes[at].showing.time
   }
