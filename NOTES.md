@@ -26,7 +26,8 @@
 - The standard form has caps on each ad before the campaign's, then shorter windows first, then
   sliding before resetting. It leaves out `@ad`, and uses the largest unit that divides a window,
   except that one day is `24h`, so that it isn't mistaken for `day`.
-- A listed time is in the years 1 to 9999. Its seconds may be left out, and a fraction is refused.
+- A listed time is in the years 1 to 9999 on the campaign's clock. Its seconds may be left out, and
+  a fraction is refused.
 - An ad's name is one word that doesn't begin with `+`, `-` or `#`, and is compared byte for byte. A
   line with no name is a showing of the ad called `ad`.
 - Blank lines are skipped, and a word that begins with `#` starts a comment. Any Unicode space,

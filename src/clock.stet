@@ -2,6 +2,8 @@
 import time
 import ./caps { Second, Time, day_seconds }
 
+part proofs/clock
+
 // Minutes ahead of UTC.
 type OffsetMinutes = Int where -24 * 60 < it < 24 * 60
 
@@ -14,6 +16,19 @@ const days_before_1970 = 719_162
 
 // The calendar repeats after this long.
 const days_in_400_years = 146_097
+
+// The second at which the campaign's clock shows this date and time.
+spec fn second_at(date: time.Date, of_day: time.TimeOfDay) -> Int {
+  (time.epoch_day(date) + 719_162) * 86_400
+    + of_day.hour * 3600
+    + of_day.minute * 60
+    + of_day.second
+}
+
+// YYYY-MM-DDTHH:MM:SS, as std writes it.
+spec fn written_as(date: time.Date, of_day: time.TimeOfDay) -> [u8] {
+  time.date_text(date) + "T" + time.time_of_day_text(of_day)
+}
 
 // Reads Z, +HH:MM or -HH:MM.
 fn parse_offset(text: Str) -> Offset? {
@@ -60,11 +75,74 @@ pub fn parse(text: Str, campaign: Offset) -> Time? {
 
 // A wait may end after the year 9999, where std's dates stop.
 pub fn format(second: Second, campaign: Offset) -> Text {
+  claim every on: time.Date {
+    every at: time.TimeOfDay {
+      if at.ms == 0 and second == second_at(on, at) {
+        result == written_as(on, at) + format_offset(campaign)
+      }
+    }
+  }
+
   days = second / day_seconds
   date = time.Date.from_day_number(days % days_in_400_years - days_before_1970)
   year = date.year + days / days_in_400_years * 400
   of_day = second % day_seconds
+  prove every on: time.Date {
+    if time.epoch_day(on) + 719_162 == days {
+      on.year == year and on.month == date.month and on.day == date.day
+    }
+  } by {
+    same_day_of_the_cycle(on, date, days)
+  }
+
+  prove every at: time.TimeOfDay {
+    if at.ms == 0 and at.hour * 3600 + at.minute * 60 + at.second == of_day {
+      time.time_of_day_text(at)
+        == zero_padded(of_day / 3600, 2)
+          + ":"
+          + zero_padded(of_day / 60 % 60, 2)
+          + ":"
+          + zero_padded(of_day % 60, 2)
+    }
+  }
+
   "{year.zero_pad(4)}-{date.month.zero_pad(2)}-{date.day.zero_pad(2)}T"
     + "{(of_day / 3600).zero_pad(2)}:{(of_day / 60 % 60).zero_pad(2)}:{(of_day % 60).zero_pad(2)}"
     + format_offset(campaign)
+}
+
+// A Time that's a multiple of a week is midnight as a Monday begins, which src/meaning.stet relies
+// on.
+pub proof fn weeks_begin_on_monday(date: time.Date, of_day: time.TimeOfDay) {
+  claim (second_at(date, of_day).floor_mod(7 * 86_400) == 0)
+    == (date.weekday() == 1 and of_day.hour == 0 and of_day.minute == 0 and of_day.second == 0)
+}
+
+// A full time is read as that second on the campaign's clock, and is refused only if that's outside
+// the years 1 to 9999.
+pub proof fn full_time_is_read(
+  text: Str,
+  date: time.Date,
+  of_day: time.TimeOfDay,
+  suffix: Str,
+  written: Offset,
+  campaign: Offset,
+) {
+  require of_day.ms == 0, text == written_as(date, of_day) + suffix
+  require if suffix.is_empty() { written == campaign } else { parse_offset(suffix) == written }
+  require not suffix.has('.')
+  claim parse(text, campaign)
+    == Time.of(second_at(date, of_day) + (campaign.minutes - written.minutes) * 60)
+
+  day_text = time.date_text(date)
+  clock_text = time.time_of_day_text(of_day)
+  date_is_read(date)
+  time_of_day_is_read(of_day)
+  if not suffix.is_empty() { offset_follows_the_time(suffix) }
+  rest = clock_text + suffix
+  prove text == day_text + "T" + rest
+  prove text.cut('T').0 == day_text and text.cut('T').1 is some(after) and after == rest
+  prove not rest.has('.')
+  prove rest.find_in_or_end(offset_start) == 8
+  prove rest[..8] == clock_text and rest[8..] == suffix
 }

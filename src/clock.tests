@@ -46,3 +46,23 @@ test "std writes the same time" (second: Time) {
   expect format(second, utc).replace("Z", ".000Z")
     == time.format_ms(Moment.from_seconds(second - 62_135_596_800))
 }
+
+test "every offset is read and written" {
+  for hours in 0..24 {
+    for minutes in 0..60 {
+      for (sign, direction) in [("+", 1), ("-", -1)] {
+        text = "{sign}{hours / 10}{hours % 10}:{minutes / 10}{minutes % 10}"
+        offset = Offset { minutes: direction * (hours * 60 + minutes) }
+        expect parse_offset(text) == offset
+        expect "{offset}" == if offset.minutes == 0 { "Z" } else { text }
+      }
+    }
+  }
+
+  expect parse_offset("Z") == Offset { minutes: 0 }
+}
+
+test "a time's year is judged on the campaign's clock" {
+  expect parse("0000-12-31T23:00-01:00", utc) == 0
+  expect parse("0001-01-01T00:00+00:01", utc) is none
+}
