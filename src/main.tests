@@ -1,5 +1,7 @@
 // These tests run the real main on a simulated machine.
+import time
 import server/scenarios { CommandResult, run_command, write_file }
+import ./replay_model { Zone }
 
 fn with_tool(scene: fn()) { scenarios.run(main, autostart: false, scene) }
 
@@ -101,6 +103,106 @@ test "--utc-offset moves midnight" with scenarios {
     expect run_command("replay 1/day@campaign --utc-offset -05:00", input: input)
       == prints(expected)
     expect run_command("replay 1/day --utc-offset Paris").exit_code == 2
+  })
+}
+
+test "a week resets as Monday begins on the campaign's clock" with scenarios {
+  // January 10 is a Sunday. In UTC, only the last of these is on Monday.
+  input = "2027-01-10T18:29:58Z\n2027-01-10T18:29:59Z\n2027-01-10T18:30Z\n2027-01-11T00:00Z\n"
+  in_utc = """
+    2027-01-10T18:29:58Z  ad  allowed
+    2027-01-10T18:29:59Z  ad  refused by 1/week until 2027-01-11T00:00:00Z
+    2027-01-10T18:30:00Z  ad  refused by 1/week until 2027-01-11T00:00:00Z
+    2027-01-11T00:00:00Z  ad  allowed
+
+    2 allowed, 2 refused
+
+    Earliest next showing, as of 2027-01-11T00:00:00Z:
+    ad            2027-01-18T00:00:00Z  set by 1/week
+    any other ad  2027-01-11T00:00:00Z  at once, as no cap is full
+    """
+  in_india = """
+    2027-01-10T23:59:58+05:30  ad  allowed
+    2027-01-10T23:59:59+05:30  ad  refused by 1/week until 2027-01-11T00:00:00+05:30
+    2027-01-11T00:00:00+05:30  ad  allowed
+    2027-01-11T05:30:00+05:30  ad  refused by 1/week until 2027-01-18T00:00:00+05:30
+
+    2 allowed, 2 refused
+
+    Earliest next showing, as of 2027-01-11T05:30:00+05:30:
+    ad            2027-01-18T00:00:00+05:30  set by 1/week
+    any other ad  2027-01-11T05:30:00+05:30  at once, as no cap is full
+    """
+  with_tool(() => {
+    expect run_command("replay 1/week", input: input) == prints(in_utc)
+    expect run_command("replay 1/week --utc-offset +05:30", input: input) == prints(in_india)
+  })
+}
+
+test "replay names the first cap as written, even if it's redundant" with scenarios {
+  // At midnight, all three set the same time. The standard form has only the last.
+  tied = ["1/day", "1/24h", "1/24h@campaign"]
+  first = each(0..3)
+  written = (tied[first..] + tied[..first]).join(",")
+  with_tool(() => {
+    printed = run_command("replay {written}", input: "2027-01-06T00:00\n2027-01-06T00:00\n").stdout
+    expect printed.contains("refused by {tied[first]} until 2027-01-07T00:00:00Z\n")
+    expect printed.contains("\nad            2027-01-07T00:00:00Z  set by {tied[first]}\n")
+  })
+}
+
+test "the longest wait is printed in full" with scenarios {
+  with_tool(() => {
+    expect run_command("replay 1/1000000000d", input: "9999-12-31T23:59:59").stdout
+      .contains("\nad            2747907-01-03T23:59:59Z  set by 1/1000000000d\n")
+  })
+}
+
+// Generated showings fall on or beside a quarter of a day, in the nine days from a Saturday. They
+// come in any order, and with any offset or none.
+type Quarter = Int where 0 <= it <= 36
+type Nudge = Int where -1 <= it <= 1
+
+table Name | text: Str {
+  unnamed  | ""
+  lower    | "banner"
+  capital  | "Banner"
+}
+
+data Line { quarter: Quarter, nudge: Nudge, name: Name, zone: Zone? }
+type Lines = List<Line> where 1 <= it.size <= 12
+type ModelCaps = List<replay_model.Cap> where 1 <= it.size <= 4
+
+table Saturday    | date: Str {
+  before_new_year | "2026-12-26"
+  before_leap_day | "2028-02-26"
+  before_1970     | "1969-12-27"
+  before_2001     | "2000-12-30"
+}
+
+test "replay prints just what the model does" (
+  model_caps: ModelCaps,
+  lines: Lines,
+  saturday: Saturday,
+  campaign: Zone,
+) with scenarios {
+  date = time.Date.parse(saturday.date) else panic("{saturday.date} isn't a date")
+  midnight = date.start_of_day().seconds() - campaign.minutes * 60
+  var input = "", listed = List<replay_model.Showing>()
+  for line in lines {
+    utc = midnight + line.quarter * 6 * 3600 + line.nudge
+    suffix = if line.zone is some(zone) { zone.suffix } else { "" }
+    input += "{replay_model.local_text(utc, line.zone else campaign)}{suffix} {line.name.text}\n"
+    listed.push(replay_model.Showing {
+      utc,
+      name: if line.name is :unnamed { "ad" } else { line.name.text },
+    })
+  }
+
+  written = model_caps.map(cap => cap.written()).join(",")
+  with_tool(() => {
+    expect run_command("replay {written} --utc-offset {campaign.suffix}", input: input)
+      == CommandResult { stdout: replay_model.output(model_caps, listed, campaign) }
   })
 }
 
