@@ -56,6 +56,22 @@ fn read_showings(options: Replay) -> List<Showing> {
 }
 
 fn run(command: Command) {
+  // Each command works on the caps just as they were written, and prints nothing but its report.
+  claim if succeeds {
+    match command {
+      :explain(text) => io.printed() == explain.report(syntax.parse(text))
+      :simplify(text) => io.printed() == "{syntax.format(standard.simplify(syntax.parse(text)))}\n"
+      :replay(text, options) => any read_showings(asked) returned showings {
+        asked == options
+          and io.printed()
+            == timeline.report(ledger.replay(syntax.parse(text), showings), options.utc_offset)
+      }
+    }
+  }
+
+  // A bad cap or line stops it before anything is printed.
+  claim if read_caps failed _ or read_showings failed _ { fails and io.printed() == "" }
+
   output = match command {
     :explain(text) => explain.report(read_caps(text))
     :simplify(text) => "{syntax.format(standard.simplify(read_caps(text)))}\n"

@@ -1,11 +1,21 @@
 // Writes out a replay: each showing's verdict, and then when each ad could be shown next.
 import unicode
-import ./caps { Ad }
+import ./caps { Ad, Second }
 import ./clock
 import ./ledger { Ledger, Outcome }
+import ./meaning { has_room }
 import ./syntax
 
 fn verdict_row(outcome: Outcome, campaign: clock.Offset) -> List<Text> {
+  claim result.size == 3
+  claim result[0] == clock.format(outcome.showing.time, campaign)
+  claim result[1] == outcome.showing.ad.name
+  claim (result[2] == "allowed") == (outcome.wait is none)
+  claim if outcome.wait is some(wait) {
+    result[2]
+      == "refused by {syntax.format_cap(wait.cap)} until {clock.format(wait.until, campaign)}"
+  }
+
   verdict = if outcome.wait is some(wait) {
     "refused by {syntax.format_cap(wait.cap)} until {clock.format(wait.until, campaign)}"
   } else {
@@ -15,7 +25,22 @@ fn verdict_row(outcome: Outcome, campaign: clock.Offset) -> List<Text> {
   [clock.format(outcome.showing.time, campaign), outcome.showing.ad.name, verdict]
 }
 
+// The first second, from the latest listed time on, at which this ad would be allowed.
+spec fn is_earliest(second: Int, replayed: Ledger, ad: Ad) -> Bool {
+  history = ledger.allowed(replayed.outcomes)
+  second >= replayed.now
+    and has_room(history, replayed.caps, ad, second)
+    and every earlier in replayed.now..second { not has_room(history, replayed.caps, ad, earlier) }
+}
+
 fn next_row(replayed: Ledger, ad: Ad, campaign: clock.Offset) -> List<Text> {
+  claim result.size == 3 and result[0] == ad.name
+  claim any second: Second {
+    is_earliest(second, replayed, ad) and result[1] == clock.format(second, campaign)
+  }
+
+  claim if replayed.next(ad) is some(wait) { result[2] == "set by {syntax.format_cap(wait.cap)}" }
+
   wait = replayed.next(ad)
     else return [ad.name, clock.format(replayed.now, campaign), "at once, as no cap is full"]
   [ad.name, clock.format(wait.until, campaign), "set by {syntax.format_cap(wait.cap)}"]
