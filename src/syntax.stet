@@ -64,9 +64,13 @@ pub fn parse(text: Str) -> List<Cap> {
     if spell(pieces, expected) { succeeds and result == expected }
   }
 
+  // No piece is skipped, so a mistake can't quietly loosen the limits.
+  claim if succeeds { spell(pieces, result) }
+
   var parsed = List<Cap>()
   for at, part in text.split(',').list() {
     invariant parsed.size == at
+    invariant every i in 0..at { spells(pieces[i], parsed[i]) }
     invariant every expected: List<Cap> {
       if spell(pieces, expected) { parsed == expected[..at] }
     }
@@ -120,4 +124,15 @@ pub fn format(all_caps: [Cap]) -> Text {
   }
 
   pieces.join(",")
+}
+
+// The reader and the writer share the table of units, so their round trip would survive a mistake
+// in it. This says what each window means without it.
+pub proof fn windows_mean_what_they_say(amount: Int) {
+  require 1 <= amount <= 1_000_000_000
+  claim parse_window("{amount}s") == :sliding(amount)
+  claim parse_window("{amount}m") == :sliding(amount * 60)
+  claim parse_window("{amount}h") == :sliding(amount * 60 * 60)
+  claim parse_window("{amount}d") == :sliding(amount * 24 * 60 * 60)
+  claim parse_window("day") == :calendar(:day) and parse_window("week") == :calendar(:week)
 }
