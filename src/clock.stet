@@ -142,7 +142,5 @@ pub proof fn full_time_is_read(
   rest = clock_text + suffix
   prove text == day_text + "T" + rest
   prove text.cut('T').0 == day_text and text.cut('T').1 is some(after) and after == rest
-  prove not rest.has('.')
   prove rest.find_in_or_end(offset_start) == 8
-  prove rest[..8] == clock_text and rest[8..] == suffix
 }

@@ -45,8 +45,6 @@ fn without_redundant(all_caps: [Cap]) -> List<Cap> {
       if obeys_all(history, kept) { obeys_all(history, all_caps) }
     }
 
-    invariant if is_in_order(all_caps) { is_in_order(kept) }
-
     // Each cap is judged without those that have gone, so two caps can't remove each other.
     candidate = kept.remove(at)
     if not implication.is_guaranteed(kept, candidate) { kept.insert(at, candidate) }

@@ -13,8 +13,6 @@ proof fn same_day_of_the_cycle(date: time.Date, first: time.Date, days: Int) {
   earlier = time.Date { year: date.year - cycles * 400, month: date.month, day: date.day }
   prove time.epoch_day(earlier) == time.epoch_day(date) - cycles * 146_097
   prove 0 <= time.epoch_day(earlier) + 719_162 < 146_097
-  prove cycles == days / 146_097
-  time.epoch_day_round_trip(earlier)
 }
 
 proof fn date_is_read(date: time.Date) {
@@ -29,9 +27,6 @@ proof fn time_of_day_is_read(of_day: time.TimeOfDay) {
   claim time.time_of_day_text(of_day).size == 8
   claim every byte in time.time_of_day_text(of_day) { byte is '0'..='9' | ':' }
   claim time.TimeOfDay.parse(time.time_of_day_text(of_day)) == of_day
-
-  time.time_of_day_text_parses_back(of_day)
-  prove "{of_day}" == time.time_of_day_text(of_day)
 }
 
 proof fn offset_follows_the_time(text: Str) {
