@@ -240,9 +240,27 @@ test "a bad line or a missing file is named, and nothing is printed" with scenar
   })
 }
 
+test "every kind of bad line stops the replay with 1" with scenarios {
+  problem = each(listing.Problem.all)
+  line = match problem {
+    :not_utf8 => concat(["2027-01-06T09:00 caf", [0xe9]])
+    :bad_time => concat(["2027-01-06 09:00"])
+    :loose_offset => concat(["2027-01-06T09:00 +02:00"])
+    :extra_words => concat(["2027-01-06T09:00 big banner"])
+  }
+
+  with_tool(() => {
+    expect run_command("replay 1/day", input: concat([
+      "2027-01-06T08:00\n",
+      line,
+      "\n2027-01-06T10:00\n",
+    ])) == refuses(1, "line 2: {problem.message}")
+  })
+}
+
 test "a bad cap is named" with scenarios {
   with_tool(() => {
-    expect run_command("explain 2/1h,5/day@site")
+    expect run_command("{each("explain", "simplify", "replay")} 2/1h,5/day@site")
       == refuses(1, `cap 2, "5/day@site": the scope must be @ad or @campaign`)
   })
 }

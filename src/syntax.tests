@@ -39,6 +39,11 @@ test "a window that could be misread is refused" {
   expect problem_with("1/{window}") == :bad_window
 }
 
+test "letters are lower case" {
+  expect problem_with("1/{each("1S", "1H", "1D", "Day", "WEEK")}") == :bad_window
+  expect problem_with("1/1h@{each("Ad", "Campaign")}") == :bad_scope
+}
+
 test "a window that's too long is refused" {
   window = each("1000000001d", "9223372036854775807d", "9223372036854775808s")
   expect problem_with("1/{window}") == :huge_window
