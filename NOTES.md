@@ -28,8 +28,9 @@
   except that one day is `24h`, so that it isn't mistaken for `day`.
 - A listed time is in the years 1 to 9999 on the campaign's clock. Its seconds may be left out, and
   a fraction is refused.
-- An ad's name is one word that doesn't begin with `+`, `-` or `#`, and is compared byte for byte. A
-  line with no name is a showing of the ad called `ad`.
+- An ad's name is one word that doesn't begin with `+`, `-` or `#`, and is compared byte for byte. So
+  `Banner` isn't `banner`, and names that differ by an invisible mark are different ads, though they
+  print alike. A line with no name is a showing of the ad called `ad`.
 - Blank lines are skipped, and a word that begins with `#` starts a comment. Any Unicode space,
   such as a no-break space, separates a line's words.
 - One bad line stops the replay before anything is printed.
@@ -37,5 +38,7 @@
   number of them may be allowed.
 - The next showing is worked out from the latest listed time, even if that showing was refused. If
   no cap is full then, the answer is that same second, and no cap is named.
+- When `explain` says that one cap guarantees another, it names the first in the standard form that's
+  enough by itself.
 - `replay` uses the caps as written, redundant or not. If several set the same time, it names the
   first.

@@ -55,20 +55,47 @@ The exit code is 0 even if showings were refused. It's 1 for a bad cap or line, 
 command line or an unreadable file, and 3 if the output couldn't be written.
 
 ## What's proved
-These hold for all caps and showings, once they've been read. src/meaning.stet defines the terms.
+These hold for all caps and showings. src/meaning.stet defines the terms.
+
+**Replaying**
 - The allowed showings never exceed any cap, in any window.
-- Each showing is judged once, in order of time, and is refused only if a cap is full. Only the
-  allowed showings before it count.
+- Each showing that was read is judged once, in order of time, and in the order listed within a
+  second. It's refused only if a cap is full. Only the allowed showings before it count.
 - Each wait is exact. Every cap has room at that second, and the cap that's named is full at each
-  second until then.
+  second until then. If several set the same time, it's the first as they were written.
+- A showing's row has its time, its name and that verdict. An ad's row has the first second, from the
+  latest listed time on, at which it would be allowed, and any cap that set it. That the report has
+  all of those rows is only tested.
+
+**Simplifying and explaining**
 - The standard form has only caps that were written, and allows exactly the same showings.
-- The standard form's text reads back as the same caps.
-- No index or sum goes out of range, apart from the count of input lines, which is checked as it runs.
+- It's sorted, has no repeats, and is the same however the caps were ordered or repeated.
+- Its text reads back as the same caps.
+- The reason that `explain` picks for removing a cap is true. A cap that it names is in the standard
+  form, and is enough by itself. Putting that reason into words is only tested.
+
+**Reading and printing**
+- No cap in a string is skipped. `day`, `week`, and up to a billion of `s`, `m`, `h` or `d` are read
+  as the windows that they name.
+- A line's name is its second word, byte for byte, or else `ad`. A line is skipped only if it has no
+  words before its comment. Splitting it into words, and collecting the lines, are only tested.
+- A time that has its seconds is read as that second on the campaign's clock, and times up to the
+  year 9999 are printed with the right date and time of day. Weeks begin on Monday. Reading and
+  writing the offset itself is only tested, on every offset.
+- A command that succeeds prints just its report, for the caps as written and the clock that was
+  asked for. After a bad cap or line, nothing goes to standard output.
+
+No index or sum goes out of range, apart from the count of input lines, which is checked as it runs.
 
 ## What's only tested
-- That redundant caps are found. The tests compare small cases with a brute-force search. A cap whose
-  count is above 1,000 is only compared with the others one at a time, so it may stay needlessly.
-- That the standard form doesn't depend on order or repeats.
-- That cap strings and lines mean what this page says, and that bad ones are refused.
-- Dates, offsets, and the order of showings in the same second.
-- The wording and layout of what's printed, including why a cap is redundant.
+Besides what's named above:
+- That redundant caps are found. The tests compare small cases with a brute-force search, and pairs
+  of caps with large counts too. A cap whose count is above 1,000 is only compared with the others
+  one at a time, so it may stay needlessly.
+- That simplifying a standard form changes nothing.
+- Other spellings of a cap, such as with spaces or leading zeros, and that bad caps and lines are
+  refused.
+- Times without seconds, and waits that end after the year 9999.
+- The wording and layout of the reports, their totals, the command line and the exit codes. The whole
+  output of `replay` is compared with a separate model's, src/replay_model.tests, on generated caps,
+  showings and offsets.
