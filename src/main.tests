@@ -232,6 +232,14 @@ test "an empty list holds nothing back" with scenarios {
   })
 }
 
+test "a list whose lines end with a lone CR isn't taken for one line" with scenarios {
+  input = each("# Wednesday\r2027-01-06T09:00 banner\r", "2027-01-06T09:00\r2027-01-06T09:01\r")
+  with_tool(() => {
+    expect run_command("replay 1/day", input: input)
+      == refuses(1, "line 1: lines must be separated by LF or CR LF")
+  })
+}
+
 test "a bad line or a missing file is named, and nothing is printed" with scenarios {
   with_tool(() => {
     expect run_command("replay 1/day", input: "2027-01-06T09:00\n\n2027-01-06T09:00 a b")
