@@ -240,6 +240,42 @@ test "a list whose lines end with a lone CR isn't taken for one line" with scena
   })
 }
 
+// Everything that Unicode says ends a line.
+table Break           | text: Str {
+  lf                  | "\n"
+  cr_lf               | "\r\n"
+  cr                  | "\r"
+  vertical_tab        | "\u{b}"
+  form_feed           | "\u{c}"
+  next_line           | "\u{85}"
+  line_separator      | "\u{2028}"
+  paragraph_separator | "\u{2029}"
+}
+
+table Entry | text: Str                        | showings: Int {
+  blank     | ""                               | 0
+  comment   | "# note"                         | 0
+  unnamed   | "2027-01-06T09:00"               | 1
+  named     | "2027-01-06T09:00 banner"        | 1
+  commented | "2027-01-06T09:00 banner # note" | 1
+}
+
+type Entries = List<(Entry, Break)> where it.size <= 4
+
+test "no showing is quietly lost, however the lines end" (entries: Entries) with scenarios {
+  input = entries.map(((entry, end)) => entry.text + end.text).join("") + Entry.unnamed.text
+  listed = entries.sum(((entry, _)) => entry.showings) + 1
+  with_tool(() => {
+    ran = run_command("replay 9/day", input: input)
+    if ran.exit_code == 0 {
+      expect ran.stdout.contains("\n{listed} allowed, 0 refused\n")
+    } else {
+      expect ran.exit_code == 1 and ran.stdout == ""
+      expect entries.any(((_, end)) => end is not :lf | :cr_lf)
+    }
+  })
+}
+
 test "a bad line or a missing file is named, and nothing is printed" with scenarios {
   with_tool(() => {
     expect run_command("replay 1/day", input: "2027-01-06T09:00\n\n2027-01-06T09:00 a b")
