@@ -33,6 +33,8 @@
   print alike. A line with no name is a showing of the ad called `ad`.
 - Blank lines are skipped, and a word that begins with `#` starts a comment. Any Unicode space,
   such as a no-break space, separates a line's words.
+- Lines end with LF or CR LF. Any other line break between two words, such as a lone CR or U+2028, is
+  refused, even in a comment.
 - One bad line stops the replay before anything is printed.
 - The list needn't be sorted. Showings in the same second are tried in the order listed, and any
   number of them may be allowed.

@@ -5,6 +5,7 @@ import ./clock
 
 pub table Problem | message: Str {
   not_utf8        | "it isn't UTF-8"
+  stray_break     | "lines must be separated by LF or CR LF"
   bad_time        | "expected a time in the years 1 to 9999, such as 2027-01-06T09:30:00"
   loose_offset    | "an offset must be joined to its time, and an ad's name can't begin with + or -"
   extra_words     | "an ad's name must be one word"
@@ -34,6 +35,9 @@ fn words_before_comment(text: Str) -> List<Str> {
   words
 }
 
+// LF, VT, FF, CR, NEL, and the line and paragraph separators.
+fn is_line_break(char: Char) -> Bool { char is '\n'..='\r' | '\u{85}' | '\u{2028}' | '\u{2029}' }
+
 // Returns none for a line that's blank or only a comment.
 pub fn parse_line(line: [u8], campaign: clock.Offset) -> Showing? {
   // The first word is the time and the second is the name, with not a byte of it changed.
@@ -47,6 +51,10 @@ pub fn parse_line(line: [u8], campaign: clock.Offset) -> Showing? {
   }
 
   text = line.utf8() else fail Problem.not_utf8
+
+  // What looks like the next line would be taken for this one's name or comment.
+  if unicode.trim(text).chars.any(char => is_line_break(char)) { fail Problem.stray_break }
+
   words = words_before_comment(text)
   first = try words.first()
   time = clock.parse(first, campaign) else fail Problem.bad_time

@@ -26,6 +26,11 @@ test "blank lines and comments are skipped" {
   expect read_line(each("", " \t", "# two words")) is none
 }
 
+test "a spare line break at either end of a line hides nothing, so it's ignored" {
+  expect read_line(each("0001-01-01T00:00 a\r", "\u{c}0001-01-01T00:00 a"))?.ad == Ad { name: "a" }
+  expect read_line(each("\u{c}", "# note\r")) is none
+}
+
 test "each mistake has its own message" {
   expect read_line([0xff]) fails :not_utf8
   expect read_line(each("banner", "2027-01-06 09:00")) fails :bad_time

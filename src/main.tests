@@ -288,6 +288,7 @@ test "every kind of bad line stops the replay with 1" with scenarios {
   problem = each(listing.Problem.all)
   line = match problem {
     :not_utf8 => concat(["2027-01-06T09:00 caf", [0xe9]])
+    :stray_break => concat(["# note\u{2028}2027-01-06T09:00"])
     :bad_time => concat(["2027-01-06 09:00"])
     :loose_offset => concat(["2027-01-06T09:00 +02:00"])
     :extra_words => concat(["2027-01-06T09:00 big banner"])
