@@ -225,6 +225,24 @@ test "names that differ only in case are different ads" with scenarios {
   })
 }
 
+test "an invisible mark in a name is shown" with scenarios {
+  input = "2027-01-06T09:00 banner\n2027-01-06T09:01 banner\u{200e}\n"
+  expected = """
+    2027-01-06T09:00:00Z  banner          allowed
+    2027-01-06T09:01:00Z  banner\\u\{200e}  allowed
+
+    2 allowed, 0 refused
+
+    Earliest next showing, as of 2027-01-06T09:01:00Z:
+    banner          2027-01-06T10:00:00Z  set by 1/1h
+    banner\\u\{200e}  2027-01-06T10:01:00Z  set by 1/1h
+    any other ad    2027-01-06T09:01:00Z  at once, as no cap is full
+    """
+  with_tool(() => {
+    expect run_command("replay 1/1h", input: input) == prints(expected)
+  })
+}
+
 test "an empty list holds nothing back" with scenarios {
   with_tool(() => {
     expect run_command("replay 1/day", input: "# nothing yet\n")
