@@ -1,0 +1,48 @@
+import ./caps { Showing }
+
+fn report_on(names: [Text]) -> Text {
+  showings = names.map(name => Showing { time: 0, ad: Ad { name } })
+  report(ledger.replay(syntax.parse("1/1h"), showings), clock.utc)
+}
+
+table Invisible      | char: Char {
+  escape             | '\u{1b}'
+  delete             | '\u{7f}'
+  soft_hyphen        | '\u{ad}'
+  zero_width_space   | '\u{200b}'
+  joiner             | '\u{200d}'
+  direction_mark     | '\u{200e}'
+  direction_override | '\u{202e}'
+  hangul_filler      | '\u{3164}'
+  variation_selector | '\u{fe0f}'
+  byte_order_mark    | '\u{feff}'
+  tag                | '\u{e0041}'
+}
+
+type Piece = invisible(Invisible) | like_an_escape | other(Char)
+type Pieces = List<Piece> where 1 <= it.size <= 6
+
+fn unescaped(printed: Str) -> Text? {
+  (before, some(escape)) = printed.cut('\\') else return printed
+  if escape.strip_prefix(`\`) is some(after) { return "{before}\\{try unescaped(after)}" }
+  (digits, rest) = (try escape.strip_prefix(`u{`)).cut('}')
+  code = try u32.of(try digits.parse_digits(16))
+  "{before}{try Char.of(code)}{try unescaped(try rest)}"
+}
+
+test "an ad's exact name can be read from what's visible in each of its rows" (pieces: Pieces) {
+  var name = "a"
+  for piece in pieces {
+    match piece {
+      :invisible(mark) => name.push_char(mark.char)
+      :like_an_escape => name.add(`\u{200e}`)
+      :other(char) => if not char.is_space() { name.push_char(char) }  // A name is one word.
+    }
+  }
+
+  printed = report_on([name])
+  lines = printed.lines()
+  expect unescaped(unicode.words(lines[0])[1]) == name
+  expect unescaped(unicode.words(lines[5])[0]) == name
+  expect not Invisible.all.any(mark => printed.contains("{mark.char}"))
+}
