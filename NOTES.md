@@ -29,8 +29,10 @@
 - A listed time is in the years 1 to 9999 on the campaign's clock. Its seconds may be left out, and
   a fraction is refused.
 - An ad's name is one word that doesn't begin with `+`, `-` or `#`, and is compared byte for byte. So
-  `Banner` isn't `banner`, and names that differ by an invisible mark are different ads, though they
-  print alike. A line with no name is a showing of the ad called `ad`.
+  `Banner` isn't `banner`, and names that differ by an invisible mark are different ads. A line with no
+  name is a showing of the ad called `ad`.
+- In a report, each control or invisible character of a name is spelled out, as in `banner\u{200e}`,
+  and a backslash is doubled. That includes the joiners in some emoji and in Persian.
 - Blank lines are skipped, and a word that begins with `#` starts a comment. Any Unicode space,
   such as a no-break space, separates a line's words.
 - Lines end with LF or CR LF. Any other line break between two words, such as a lone CR or U+2028, is

@@ -65,7 +65,7 @@ These hold for all caps and showings. src/meaning.stet defines the terms.
   second until then. If several set the same time, it's the first as they were written.
 - A showing's row has its time, its name and that verdict. An ad's row has the first second, from the
   latest listed time on, at which it would be allowed, and any cap that set it. That the report has
-  all of those rows is only tested.
+  all of those rows, and how it spells a name, are only tested.
 
 **Simplifying and explaining**
 - The standard form has only caps that were written, and allows exactly the same showings.

@@ -6,10 +6,26 @@ import ./ledger { Ledger, Outcome }
 import ./meaning { has_room }
 import ./syntax
 
+// Spells out the characters that can't be seen, so that they can't make two ads print the same.
+fn printed_name(ad: Ad) -> Text {
+  var printed = ""
+  for char in ad.name.chars {
+    if char == '\\' {
+      printed.add(`\\`)
+    } else if char.is_unsafe_to_print() or unicode.is_default_ignorable(char) {
+      printed.add("\\u\{{Int(char).hex(1)}}")
+    } else {
+      printed.push_char(char)
+    }
+  }
+
+  printed
+}
+
 fn verdict_row(outcome: Outcome, campaign: clock.Offset) -> List<Text> {
   claim result.size == 3
   claim result[0] == clock.format(outcome.showing.time, campaign)
-  claim result[1] == outcome.showing.ad.name
+  claim result[1] == printed_name(outcome.showing.ad)
   claim (result[2] == "allowed") == (outcome.wait is none)
   claim if outcome.wait is some(wait) {
     result[2]
@@ -22,7 +38,7 @@ fn verdict_row(outcome: Outcome, campaign: clock.Offset) -> List<Text> {
     "allowed"
   }
 
-  [clock.format(outcome.showing.time, campaign), outcome.showing.ad.name, verdict]
+  [clock.format(outcome.showing.time, campaign), printed_name(outcome.showing.ad), verdict]
 }
 
 // The first second, from the latest listed time on, at which this ad would be allowed.
@@ -34,16 +50,17 @@ spec fn is_earliest(second: Int, replayed: Ledger, ad: Ad) -> Bool {
 }
 
 fn next_row(replayed: Ledger, ad: Ad, campaign: clock.Offset) -> List<Text> {
-  claim result.size == 3 and result[0] == ad.name
+  claim result.size == 3 and result[0] == printed_name(ad)
   claim any second: Second {
     is_earliest(second, replayed, ad) and result[1] == clock.format(second, campaign)
   }
 
   claim if replayed.next(ad) is some(wait) { result[2] == "set by {syntax.format_cap(wait.cap)}" }
 
+  name = printed_name(ad)
   wait = replayed.next(ad)
-    else return [ad.name, clock.format(replayed.now, campaign), "at once, as no cap is full"]
-  [ad.name, clock.format(wait.until, campaign), "set by {syntax.format_cap(wait.cap)}"]
+    else return [name, clock.format(replayed.now, campaign), "at once, as no cap is full"]
+  [name, clock.format(wait.until, campaign), "set by {syntax.format_cap(wait.cap)}"]
 }
 
 pub fn report(replayed: Ledger, campaign: clock.Offset) -> Text {

@@ -5,6 +5,11 @@ fn report_on(names: [Text]) -> Text {
   report(ledger.replay(syntax.parse("1/1h"), showings), clock.utc)
 }
 
+test "a visible name is printed as it is, in any script" {
+  name = each("caf\u{e9}", "cafe\u{301}", "広告", "🙂", "a-b_c.#2")
+  expect report_on([name]).starts_with("0001-01-01T00:00:00Z  {name}  allowed\n")
+}
+
 table Invisible      | char: Char {
   escape             | '\u{1b}'
   delete             | '\u{7f}'
