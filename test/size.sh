@@ -12,6 +12,16 @@ awk 'BEGIN {
 grep -qx '480000 allowed, 520000 refused' out
 grep -qx 'any other ad  2027-01-13T00:00:00Z  set by 40000/day@campaign' out
 
+# One name of 10,000 letters among 10,000 short ones. That's 200 KB, and each row needs about 70 bytes.
+awk 'BEGIN {
+  printf "2027-01-06T09:00 "
+  for (n = 0; n < 10000; n++) printf "x"
+  for (n = 0; n < 10000; n++) printf "\n2027-01-06T09:00 a"
+}' > times
+"$PROGRAM" replay 1/1h times > out
+grep -qx '2 allowed, 9999 refused' out
+[ "$(wc -c < out)" -lt 1000000 ] || { echo "the report has $(wc -c < out) bytes"; exit 1; }
+
 # 5,000 caps of which none is redundant, since each allows a lower rate than those before it.
 caps=$(awk 'BEGIN { for (n = 1; n <= 5000; n++) printf "%s%d/%ds", (n > 1 ? "," : ""), n, n * n }')
 "$PROGRAM" simplify "$caps" > out
