@@ -51,3 +51,12 @@ test "an ad's exact name can be read from what's visible in each of its rows" (p
   expect unescaped(unicode.words(lines[5])[0]) == name
   expect not Invisible.all.any(mark => printed.contains("{mark.char}"))
 }
+
+type NameSize = Int where 1 <= it <= 5000
+type NameSizes = List<NameSize> where 1 <= it.size <= 20
+
+test "a report grows no faster than its list" (sizes: NameSizes) {
+  // A showing adds at most two rows, each with its own name, and there's a summary.
+  budget = sizes.sum(size => 2 * (size + 150)) + 250
+  expect report_on(sizes.map(size => "x".repeat(size))).size <= budget
+}
