@@ -6,6 +6,8 @@ import ./ledger { Ledger, Outcome }
 import ./meaning { has_room }
 import ./syntax
 
+type Row = (Text, Text, Text)
+
 // Spells out the characters that can't be seen, so that they can't make two ads print the same.
 fn printed_name(ad: Ad) -> Text {
   var printed = ""
@@ -22,13 +24,12 @@ fn printed_name(ad: Ad) -> Text {
   printed
 }
 
-fn verdict_row(outcome: Outcome, campaign: clock.Offset) -> List<Text> {
-  claim result.size == 3
-  claim result[0] == clock.format(outcome.showing.time, campaign)
-  claim result[1] == printed_name(outcome.showing.ad)
-  claim (result[2] == "allowed") == (outcome.wait is none)
+fn verdict_row(outcome: Outcome, campaign: clock.Offset) -> Row {
+  claim result.0 == clock.format(outcome.showing.time, campaign)
+  claim result.1 == printed_name(outcome.showing.ad)
+  claim (result.2 == "allowed") == (outcome.wait is none)
   claim if outcome.wait is some(wait) {
-    result[2]
+    result.2
       == "refused by {syntax.format_cap(wait.cap)} until {clock.format(wait.until, campaign)}"
   }
 
@@ -38,7 +39,7 @@ fn verdict_row(outcome: Outcome, campaign: clock.Offset) -> List<Text> {
     "allowed"
   }
 
-  [clock.format(outcome.showing.time, campaign), printed_name(outcome.showing.ad), verdict]
+  (clock.format(outcome.showing.time, campaign), printed_name(outcome.showing.ad), verdict)
 }
 
 // The first second, from the latest listed time on, at which this ad would be allowed.
@@ -49,18 +50,37 @@ spec fn is_earliest(second: Int, replayed: Ledger, ad: Ad) -> Bool {
     and every earlier in replayed.now..second { not has_room(history, replayed.caps, ad, earlier) }
 }
 
-fn next_row(replayed: Ledger, ad: Ad, campaign: clock.Offset) -> List<Text> {
-  claim result.size == 3 and result[0] == printed_name(ad)
+fn next_row(replayed: Ledger, ad: Ad, campaign: clock.Offset) -> Row {
+  claim result.0 == printed_name(ad)
   claim any second: Second {
-    is_earliest(second, replayed, ad) and result[1] == clock.format(second, campaign)
+    is_earliest(second, replayed, ad) and result.1 == clock.format(second, campaign)
   }
 
-  claim if replayed.next(ad) is some(wait) { result[2] == "set by {syntax.format_cap(wait.cap)}" }
+  claim if replayed.next(ad) is some(wait) { result.2 == "set by {syntax.format_cap(wait.cap)}" }
 
   name = printed_name(ad)
   wait = replayed.next(ad)
-    else return [name, clock.format(replayed.now, campaign), "at once, as no cap is full"]
-  [name, clock.format(wait.until, campaign), "set by {syntax.format_cap(wait.cap)}"]
+    else return (name, clock.format(replayed.now, campaign), "at once, as no cap is full")
+  (name, clock.format(wait.until, campaign), "set by {syntax.format_cap(wait.cap)}")
+}
+
+// A wider cell sticks out of its column, or one long name would be paid for on every row.
+const max_column_width = 80
+
+fn column_width(widths: [Int]) -> Int {
+  widths.filter(width => width <= max_column_width).max() else 0
+}
+
+fn format_rows(rows: [Row]) -> Text {
+  first_width = column_width(rows.map(row => unicode.display_width(row.0)))
+  second_width = column_width(rows.map(row => unicode.display_width(row.1)))
+  var text = ""
+  for (first, second, note) in rows {
+    text += "{unicode.pad_end(first, first_width)}  "
+    text += "{unicode.pad_end(second, second_width)}  {note}\n"
+  }
+
+  text
 }
 
 pub fn report(replayed: Ledger, campaign: clock.Offset) -> Text {
@@ -76,8 +96,8 @@ pub fn report(replayed: Ledger, campaign: clock.Offset) -> Text {
   ads.add(Ad { name: "any other ad" })
 
   allowed = outcomes.count(outcome => outcome.wait is none)
-  var output = unicode.format_table(outcomes.map(outcome => verdict_row(outcome, campaign)), [])
+  var output = format_rows(outcomes.map(outcome => verdict_row(outcome, campaign)))
   output += "\n{allowed} allowed, {outcomes.size - allowed} refused\n"
   output += "\nEarliest next showing, as of {clock.format(replayed.now, campaign)}:\n"
-  output + unicode.format_table(ads.map(ad => next_row(replayed, ad, campaign)), [])
+  output + format_rows(ads.map(ad => next_row(replayed, ad, campaign)))
 }

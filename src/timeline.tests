@@ -52,6 +52,14 @@ test "an ad's exact name can be read from what's visible in each of its rows" (p
   expect not Invisible.all.any(mark => printed.contains("{mark.char}"))
 }
 
+test "names are lined up by their width on screen, up to 80 columns" {
+  fits = "広".repeat(40)
+  lines = report_on(["a", fits, fits + "x"]).lines()
+  expect lines[0] == "0001-01-01T00:00:00Z  {"a".pad_end(80)}  allowed"
+  expect lines[1] == "0001-01-01T00:00:00Z  {fits}  allowed"
+  expect lines[2] == "0001-01-01T00:00:00Z  {fits}x  allowed"
+}
+
 type NameSize = Int where 1 <= it <= 5000
 type NameSizes = List<NameSize> where 1 <= it.size <= 20
 
