@@ -27,6 +27,16 @@ spec fn lists(words: [Str], showing: Showing, campaign: clock.Offset) -> Bool {
     }
 }
 
+// The line is blank, or has a time and at most a name, as NOTES.md describes them.
+spec fn is_well_formed(text: Str, campaign: clock.Offset) -> Bool {
+  words = unicode.words(text)
+  if unicode.trim(text).chars.any(char => is_line_break(char)) { return false }
+  if has_ended(words, 0) { return true }
+  if clock.parse(words[0], campaign) is none { return false }
+  if has_ended(words, 1) { return true }
+  has_ended(words, 2) and not words[1].starts_with("+") and not words[1].starts_with("-")
+}
+
 // Any Unicode space ends a word, or a pasted no-break space would make an ad that looks like
 // another.
 fn words_before_comment(text: Str) -> List<Str> {
@@ -49,6 +59,9 @@ pub fn parse_line(line: [u8], campaign: clock.Offset) -> Showing? {
   claim if succeeds and result is none {
     line.utf8() is some(text) and has_ended(unicode.words(text), 0)
   }
+
+  // A good line is never refused, and a bad one always is.
+  claim succeeds == (line.utf8() is some(text) and is_well_formed(text, campaign))
 
   text = line.utf8() else fail Problem.not_utf8
 
