@@ -7,6 +7,14 @@ test "days and weeks begin at multiples of their lengths" {
   expect at("2028-03-01T00:00") - at("2028-02-28T00:00") == 2 * 86_400
 }
 
+test "a time without seconds is the start of its minute" {
+  suffix = each("", "Z", "-05:00")
+  for minute in 0..24 * 60 {
+    short = "2027-01-06T{(minute / 60).zero_pad(2)}:{(minute % 60).zero_pad(2)}"
+    expect at("{short}{suffix}") == at("{short}:00{suffix}")
+  }
+}
+
 test "a time with an offset is converted to the campaign's clock" {
   india = Offset { minutes: 330 }
   expect parse(each("2027-01-07T01:30", "2027-01-06T20:00Z", "2027-01-06T15:00:00-05:00"), india)
@@ -36,6 +44,16 @@ test "what isn't a time to the second is refused" {
 test "a wait can end after the year 9999" {
   expect format(at("9999-12-31T23:59:59") + 1, utc) == "10000-01-01T00:00:00Z"
   expect format(at("9999-12-31T00:00") + 60 * 86_400, utc) == "10000-02-29T00:00:00Z"
+}
+
+// Enough for the longest window.
+type Cycles = Int where 1 <= it <= 7000
+
+test "dates repeat every 400 years, however long the wait" (second: Time, cycles: Cycles) {
+  written = format(second, utc)
+  year = written[..4].to_int() else panic("{written} has no year")
+  expect format(second + cycles * 146_097 * 86_400, utc)
+    == "{(year + cycles * 400).zero_pad(4)}{written[4..]}"
 }
 
 test "what's written reads back the same" (second: Time, campaign: Offset) {
