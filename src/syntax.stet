@@ -136,3 +136,13 @@ pub proof fn windows_mean_what_they_say(amount: Int) {
   claim parse_window("{amount}d") == :sliding(amount * 24 * 60 * 60)
   claim parse_window("day") == :calendar(:day) and parse_window("week") == :calendar(:week)
 }
+
+// Their round trip would also survive if both swapped the scopes.
+pub proof fn scopes_mean_what_they_say(count: Count, window: Window) {
+  claim parse_cap("{count}/{format_window(window)}") == Cap { count, window, scope: :ad }
+  claim parse_cap("{count}/{format_window(window)}@campaign")
+    == Cap { count, window, scope: :campaign }
+
+  cap_reads_back(Cap { count, window, scope: :ad })
+  cap_reads_back(Cap { count, window, scope: :campaign })
+}
