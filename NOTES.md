@@ -7,6 +7,15 @@
 - **Does a count of 0 mean "never" or "no limit"?** Ad systems differ, so it's refused.
 - **How many ads can a campaign have?** Any number, so caps on each ad never guarantee a cap on the
   campaign.
+- **Are names that look alike one ad?** Here they're compared byte for byte, so each gets its own
+  allowance. The report shows an invisible mark, but the two Unicode spellings of `café` still look
+  the same. The alternative is to merge such names, or to refuse a list that has both.
+- **Should a name that could be part of the time be refused?** `2027-01-06T09:00 PM` is a showing at
+  09:00 of the ad called `PM`, and likewise with `Z` or `UTC`. Refusing those would catch the
+  mistake, but no ad could then be called `Z`.
+- **Do counts above 1,000 matter?** Such a cap is removed only if one other cap guarantees it. So
+  `10/1h,200/23h,1470/week` keeps its last cap, though the first two allow no more than that. A
+  higher limit would cost time and memory in proportion.
 
 ## Rules that must always hold
 1. A viewer never sees an ad more often than any cap allows.

@@ -75,10 +75,13 @@ These hold for all caps and showings. src/meaning.stet defines the terms.
   form, and is enough by itself. Putting that reason into words is only tested.
 
 **Reading and printing**
-- No cap in a string is skipped. `day`, `week`, and up to a billion of `s`, `m`, `h` or `d` are read
+- Each piece between commas is read as one cap, and none is skipped. A cap in its standard spelling is
+  read with its count and scope. `day`, `week`, and up to a billion of `s`, `m`, `h` or `d` are read
   as the windows that they name.
 - A line's name is its second word, byte for byte, or else `ad`. A line is skipped only if it has no
-  words before its comment. Splitting it into words, and collecting the lines, are only tested.
+  words before its comment. It's refused just when it isn't UTF-8, or has a line break inside it, a
+  time that can't be read, a name that begins with `+` or `-`, or a third word before its comment.
+  Finding its words and line breaks, and collecting the lines, are only tested.
 - A time that has its seconds is read as that second on the campaign's clock, and times up to the
   year 9999 are printed with the right date and time of day. Weeks begin on Monday. Reading and
   writing the offset itself is only tested, on every offset.
@@ -93,9 +96,10 @@ Besides what's named above:
   of caps with large counts too. A cap whose count is above 1,000 is only compared with the others
   one at a time, so it may stay needlessly.
 - That simplifying a standard form changes nothing.
-- Other spellings of a cap, such as with spaces or leading zeros, and that bad caps and lines are
+- Other spellings of a cap, such as with spaces or leading zeros, and that bad caps and times are
   refused.
-- Times without seconds, and waits that end after the year 9999.
+- Times without seconds, at every minute of a day, and waits that end after the year 9999.
+- That a replay's report grows no faster than its list.
 - The wording and layout of the reports, their totals, the command line and the exit codes. The whole
   output of `replay` is compared with a separate model's, src/replay_model.tests, on generated caps,
   showings and offsets.
