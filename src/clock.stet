@@ -138,7 +138,6 @@ pub proof fn full_time_is_read(
   clock_text = time.time_of_day_text(of_day)
   date_is_read(date)
   time_of_day_is_read(of_day)
-  if not suffix.is_empty() { offset_follows_the_time(suffix) }
   rest = clock_text + suffix
   prove text == day_text + "T" + rest
   prove text.cut('T').0 == day_text and text.cut('T').1 is some(after) and after == rest

@@ -28,8 +28,3 @@ proof fn time_of_day_is_read(of_day: time.TimeOfDay) {
   claim every byte in time.time_of_day_text(of_day) { byte is '0'..='9' | ':' }
   claim time.TimeOfDay.parse(time.time_of_day_text(of_day)) == of_day
 }
-
-proof fn offset_follows_the_time(text: Str) {
-  require parse_offset(text) is not none
-  claim text.size > 0 and text[0] is 'Z' | '+' | '-'
-}
