@@ -64,8 +64,10 @@ These hold for all caps and showings. src/meaning.stet defines the terms.
 - Each wait is exact. Every cap has room at that second, and the cap that's named is full at each
   second until then. If several set the same time, it's the first as they were written.
 - A showing's row has its time, its name and that verdict. An ad's row has the first second, from the
-  latest listed time on, at which it would be allowed, and any cap that set it. That the report has
-  all of those rows, and how it spells a name, are only tested.
+  latest listed time on, at which it would be allowed, and any cap that set it.
+- Both kinds of row carry the ad's exact name, if it has no backslash and no control or invisible
+  character, and padding it only adds spaces. How other names are spelled out, and that the report has
+  all of those rows, are only tested.
 
 **Simplifying and explaining**
 - The standard form has only caps that were written, and allows exactly the same showings.

@@ -8,10 +8,21 @@ import ./syntax
 
 type Row = (Text, Text, Text)
 
+// The name has no backslash, and no control or invisible character.
+spec fn is_plain(ad: Ad) -> Bool {
+  every char in ad.name.chars {
+    char != '\\' and not char.is_unsafe_to_print() and not unicode.is_default_ignorable(char)
+  }
+}
+
 // Spells out the characters that can't be seen, so that they can't make two ads print the same.
 fn printed_name(ad: Ad) -> Text {
+  claim if is_plain(ad) { result == ad.name }
+
   var printed = ""
   for char in ad.name.chars {
+    invariant if is_plain(ad) { printed + _rest == ad.name }
+
     if char == '\\' {
       printed.add(`\\`)
     } else if char.is_unsafe_to_print() or unicode.is_default_ignorable(char) {
@@ -27,6 +38,7 @@ fn printed_name(ad: Ad) -> Text {
 fn verdict_row(outcome: Outcome, campaign: clock.Offset) -> Row {
   claim result.0 == clock.format(outcome.showing.time, campaign)
   claim result.1 == printed_name(outcome.showing.ad)
+  claim if is_plain(outcome.showing.ad) { result.1 == outcome.showing.ad.name }
   claim (result.2 == "allowed") == (outcome.wait is none)
   claim if outcome.wait is some(wait) {
     result.2
@@ -52,6 +64,7 @@ spec fn is_earliest(second: Int, replayed: Ledger, ad: Ad) -> Bool {
 
 fn next_row(replayed: Ledger, ad: Ad, campaign: clock.Offset) -> Row {
   claim result.0 == printed_name(ad)
+  claim if is_plain(ad) { result.0 == ad.name }
   claim any second: Second {
     is_earliest(second, replayed, ad) and result.1 == clock.format(second, campaign)
   }
@@ -71,13 +84,20 @@ fn column_width(widths: [Int]) -> Int {
   widths.filter(width => width <= max_column_width).max() else 0
 }
 
+fn padded(cell: Str, width: Int) -> Text {
+  // Lining a name up doesn't alter it.
+  claim result.starts_with(cell) and every byte in result.bytes[cell.size..] { byte == ' ' }
+
+  unicode.pad_end(cell, width)
+}
+
 fn format_rows(rows: [Row]) -> Text {
   first_width = column_width(rows.map(row => unicode.display_width(row.0)))
   second_width = column_width(rows.map(row => unicode.display_width(row.1)))
   var text = ""
   for (first, second, note) in rows {
-    text += "{unicode.pad_end(first, first_width)}  "
-    text += "{unicode.pad_end(second, second_width)}  {note}\n"
+    text += "{padded(first, first_width)}  "
+    text += "{padded(second, second_width)}  {note}\n"
   }
 
   text
