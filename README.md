@@ -11,7 +11,7 @@ Caps are separated by commas. Each is `COUNT/WINDOW` or `COUNT/WINDOW@SCOPE`.
 | Part | Meaning |
 |-|-|
 | `30s`, `90m`, `1h`, `7d` | A window that slides with the clock. Under `1/1h`, a showing at 09:00:00 allows the next at 10:00:00. |
-| `day`, `week` | A window that resets at midnight. A week begins on Monday. |
+| `day`, `week`, `month` | A window that resets at midnight. A week begins on Monday, and a month on the 1st. |
 | `@ad`, or no scope | Each ad is counted separately. |
 | `@campaign` | All of the campaign's ads are counted together. |
 

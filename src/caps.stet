@@ -1,4 +1,5 @@
 // What a cap is. src/meaning.stet says what it takes to obey one.
+import ./months
 
 pub const day_seconds = 86_400
 pub const week_seconds = 604_800
@@ -16,9 +17,11 @@ pub type Time = Int where 0 <= it < 3_652_059 * day_seconds
 // Counted like a Time, but with room to add windows to one.
 pub type Second = Int where 0 <= it <= 1 << 60
 
-pub table Period | length: Length {
-  day            | day_seconds
-  week           | week_seconds
+// The most and the least that each can last, if the clock doesn't change.
+pub table Period | length: Length   | shortest: Length {
+  day            | day_seconds      | day_seconds
+  week           | week_seconds     | week_seconds
+  month          | 31 * day_seconds | 28 * day_seconds
 }
 
 // A sliding window moves with the clock, and a calendar window resets at midnight.
@@ -44,6 +47,7 @@ pub fn Window.expiry(self, then: Second) -> Int {
     :sliding(length) => then + length
     :calendar(:day) => (then.floor_div(day_seconds) + 1) * day_seconds
     :calendar(:week) => (then.floor_div(week_seconds) + 1) * week_seconds
+    :calendar(:month) => months.first_day(months.containing(then / day_seconds) + 1) * day_seconds
   }
 }
 
@@ -51,6 +55,7 @@ pub fn Window.expiry(self, then: Second) -> Int {
 pub fn Window.start(self, now: Second) -> Int {
   match self {
     :sliding(length) => now - length + 1
+    :calendar(:month) => months.first_day(months.containing(now / day_seconds)) * day_seconds
     :calendar(_) => @expiry(now) - @length()
   }
 }

@@ -1,6 +1,7 @@
 // Reads and writes times on the campaign's clock, which is a fixed distance from UTC.
 import time
 import ./caps { Second, Time, day_seconds }
+import ./months { days_before_1970, days_in_400_years }
 
 part proofs/clock
 
@@ -10,12 +11,6 @@ type OffsetMinutes = Int where -24 * 60 < it < 24 * 60
 pub data Offset { minutes: OffsetMinutes }
 
 pub const utc = Offset { minutes: 0 }
-
-// From January 1 of the year 1, where a Time begins, to that of 1970, where std's day numbers do.
-const days_before_1970 = 719_162
-
-// The calendar repeats after this long.
-const days_in_400_years = 146_097
 
 // The second at which the campaign's clock shows this date and time.
 spec fn second_at(date: time.Date, of_day: time.TimeOfDay) -> Int {

@@ -10,6 +10,7 @@ fn describe_window(window: Window) -> Text {
   match window {
     :calendar(:day) => "per day, resetting at midnight"
     :calendar(:week) => "per week, resetting at midnight as Monday begins"
+    :calendar(:month) => "per month, resetting at midnight as the month begins"
     :sliding(length) => {
       (amount, unit) = syntax.in_units(length)
       "in any {amount.with_noun(unit.noun)}"

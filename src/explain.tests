@@ -53,12 +53,14 @@ test "the model agrees with each reason that's printed" (
 }
 
 test "each unit and scope is put into words" {
-  expect syntax.parse("1/1s,2/2m@campaign,3/1d,1001/7d,1/day,2/week@campaign").map(describe) == [
-    "at most 1 showing of each ad in any 1 second",
-    "at most 2 showings across the campaign in any 2 minutes",
-    "at most 3 showings of each ad in any 24 hours",
-    "at most 1,001 showings of each ad in any 7 days",
-    "at most 1 showing of each ad per day, resetting at midnight",
-    "at most 2 showings across the campaign per week, resetting at midnight as Monday begins",
-  ]
+  expect syntax.parse("1/1s,2/2m@campaign,3/1d,1001/7d,1/day,2/week@campaign,9/month").map(describe)
+    == [
+      "at most 1 showing of each ad in any 1 second",
+      "at most 2 showings across the campaign in any 2 minutes",
+      "at most 3 showings of each ad in any 24 hours",
+      "at most 1,001 showings of each ad in any 7 days",
+      "at most 1 showing of each ad per day, resetting at midnight",
+      "at most 2 showings across the campaign per week, resetting at midnight as Monday begins",
+      "at most 9 showings of each ad per month, resetting at midnight as the month begins",
+    ]
 }

@@ -1,6 +1,7 @@
 // Decides whether some caps guarantee another.
 import ./caps { Ad, Cap, Count, Scope, Second, Showing, Window, max_length, week_seconds }
 import ./meaning { counts_at, guarantee, is_in_scope, obeys, obeys_all, used }
+import ./months
 
 part proofs/implication
 
@@ -20,7 +21,9 @@ fn windows_to_cover(source: Window, target: Window) -> Int {
 
   match (source, target) {
     // A sliding window may begin in the last second before the reset.
-    (:calendar(period), :sliding(length)) => 1 + (length - 1).ceil_div(period.length)
+    (:calendar(period), :sliding(length)) => 1 + (length - 1).ceil_div(period.shortest)
+    (:calendar(:week), :calendar(:month)) => 6
+    (:calendar(:month), :calendar(:week)) => 2
     else => target.length().ceil_div(source.length())
   }
 }
@@ -89,7 +92,8 @@ fn sliding_caps_imply(sources: [Cap], target: Cap) -> Bool {
   true
 }
 
-// Tries the target's window at each second of a week, after which every reset repeats.
+// Tries the target's window at each second of a week, after which every reset repeats. None of
+// these caps is by the month.
 fn imply_all_week(sources: [Cap], target: Cap) -> Bool {
   require target.count <= max_combined_count
   proved require every source in sources { is_within(target.scope, source.scope) }
@@ -129,5 +133,13 @@ pub fn is_guaranteed(sources: [Cap], target: Cap) -> Bool {
 
   // The first test is a shortcut. Where sliding caps are only just enough, the second would advance
   // by a second at a time.
-  sliding_caps_imply(relevant, target) or imply_all_week(relevant, target)
+  if sliding_caps_imply(relevant, target) { return true }
+
+  // Months don't repeat each week. But each fits in 31 days, so that window can stand in for one.
+  weekly = relevant.filter(source => source.window is not :calendar(:month))
+  if target.window is :calendar(:month) {
+    imply_all_week(weekly, Cap { ..target, window: :sliding(target.window.length()) })
+  } else {
+    imply_all_week(weekly, target)
+  }
 }

@@ -23,6 +23,24 @@ test "days and weeks line up" {
   expect follows("3/week", "3/day")
 }
 
+test "a month may have from 28 to 31 days" {
+  expect follows("5/31d", "5/month") and not follows("5/2678399s", "9/month")
+  expect follows("5/day", "155/month") and not follows("5/day", "154/month")
+  expect follows("5/month", "5/1s") and not follows("5/month", "9/2s")
+  expect follows("5/month", "10/2419201s") and not follows("5/month", "14/2419202s")
+}
+
+test "days line up with months, but weeks don't" {
+  expect follows("5/month", "5/day")
+  expect follows("5/month", "10/week") and not follows("5/month", "9/week")
+  expect follows("5/week", "30/month") and not follows("5/week", "29/month")
+}
+
+test "caps combine to limit a month" {
+  expect follows("1/1h,20/23h", "648/month") and not follows("1/1h,20/23h", "647/month")
+  expect follows("1/day,5/week", "25/month") and not follows("1/day,5/week", "24/month")
+}
+
 test "a campaign's cap limits each ad, but not the other way round" {
   expect follows("2/1h@campaign", "2/1h")
   expect not follows("1/week", "1000/1s@campaign")

@@ -15,7 +15,7 @@ import ./timeline
 // Works with limits on how often one viewer may see an ad, such as 2/1h,5/day@campaign.
 //
 // A cap is COUNT/WINDOW for each ad, or COUNT/WINDOW@campaign for all ads together.
-// A window such as 30s, 15m, 1h or 7d slides with the clock. day and week reset at midnight.
+// A window such as 30s, 15m, 1h or 7d slides with the clock. day, week and month reset at midnight.
 type Command =
   | explain(caps: Text)         // say what each cap means, and which are redundant
   | simplify(caps: Text)        // print the standard form, without redundant caps

@@ -139,6 +139,27 @@ test "a week resets as Monday begins on the campaign's clock" with scenarios {
   })
 }
 
+test "a month resets as the 1st begins" with scenarios {
+  input = "2028-02-01T00:00\n2028-02-29T23:59:59\n2028-03-01T00:00\n"
+  expected = """
+    2028-02-01T00:00:00+05:30  ad  allowed
+    2028-02-29T23:59:59+05:30  ad  refused by 1/month until 2028-03-01T00:00:00+05:30
+    2028-03-01T00:00:00+05:30  ad  allowed
+
+    2 allowed, 1 refused
+
+    Earliest next showing, as of 2028-03-01T00:00:00+05:30:
+    ad            2028-04-01T00:00:00+05:30  set by 1/month
+    any other ad  2028-03-01T00:00:00+05:30  at once, as no cap is full
+    """
+  with_tool(() => {
+    expect run_command("replay 1/month --utc-offset +05:30", input: input) == prints(expected)
+    expect run_command("replay 1/month", input: "9999-12-01T00:00").stdout
+      .contains("\nad            10000-01-01T00:00:00Z  set by 1/month\n")
+    expect run_command("simplify 10/month,10/30d,20/7d") == prints("10/30d,10/month")
+  })
+}
+
 test "replay names the first cap as written, even if it's redundant" with scenarios {
   // At midnight, all three set the same time. The standard form has only the last.
   tied = ["1/day", "1/24h", "1/24h@campaign"]

@@ -1,6 +1,7 @@
 // What it means to obey a cap. The claims in other modules are stated in these terms, and none of
 // this runs.
 import ./caps { Ad, Cap, Scope, Showing, Window }
+import ./months { month_of }
 
 // Whether a showing at the second `then` still counts at the second `now`.
 pub spec fn counts_at(window: Window, then: Int, now: Int) -> Bool {
@@ -8,6 +9,7 @@ pub spec fn counts_at(window: Window, then: Int, now: Int) -> Bool {
     :sliding(length) => now - then < length
     :calendar(:day) => then.floor_div(86_400) == now.floor_div(86_400)
     :calendar(:week) => then.floor_div(7 * 86_400) == now.floor_div(7 * 86_400)
+    :calendar(:month) => month_of(then.floor_div(86_400)) == month_of(now.floor_div(86_400))
   }
 }
 

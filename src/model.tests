@@ -1,5 +1,6 @@
 // A slow, obvious model of caps, written from the spec's words. It calls none of the program's
 // code.
+import time
 import ./caps { Ad, Cap, Scope, Showing, Window }
 
 pub const quarter_day = 6 * 3600
@@ -32,6 +33,10 @@ pub data ScaledCap { small: SmallCap, scale: Scale }
 
 pub fn ScaledCap.cap(self) -> Cap { Cap { ..@small.cap(), count: @small.count * @scale.factor } }
 
+fn month_at(second: Int) -> time.YearMonth {
+  time.date(Moment.from_seconds(second - 62_135_596_800)).year_month()
+}
+
 // Whether the cap has no room for another showing of this ad. Nothing in `shown` is after `now`.
 pub fn is_full(cap: Cap, shown: [Showing], ad: Ad, now: Int) -> Bool {
   counted = shown.count(showing => {
@@ -39,6 +44,7 @@ pub fn is_full(cap: Cap, shown: [Showing], ad: Ad, now: Int) -> Bool {
       :sliding(length) => showing.time + length > now
       :calendar(:day) => showing.time / 86_400 == now / 86_400
       :calendar(:week) => showing.time / 86_400 / 7 == now / 86_400 / 7
+      :calendar(:month) => month_at(showing.time) == month_at(now)
     }
 
     is_recent and (cap.scope == :campaign or showing.ad == ad)

@@ -1,6 +1,6 @@
 // A slow, obvious model of all that `replay` prints, written from README.md and NOTES.md. It calls
 // none of the program's code. Unlike the program, it keeps times in UTC, and asks std's calendar
-// which day and week they're in.
+// which day, week and month they're in.
 import time
 
 pub table Zone  | minutes: Int | suffix: Str {
@@ -19,6 +19,7 @@ pub table Window | written: Str | printed: Str | seconds: Int {
   seven_days     | "168h"       | "7d"         | 604_800
   day            | "day"        | "day"        | 0
   week           | "week"       | "week"       | 0
+  month          | "month"      | "month"      | 0
 }
 
 type Count = Int where 1 <= it <= 3
@@ -52,6 +53,7 @@ fn is_full(cap: Cap, shown: [Showing], name: Str, now: Int, zone: Zone) -> Bool 
     is_recent = match cap.window {
       :day => local_date(showing.utc, zone) == local_date(now, zone)
       :week => local_date(showing.utc, zone).monday() == local_date(now, zone).monday()
+      :month => local_date(showing.utc, zone).year_month() == local_date(now, zone).year_month()
       else => now - showing.utc < cap.window.seconds
     }
 
@@ -62,10 +64,10 @@ fn is_full(cap: Cap, shown: [Showing], name: Str, now: Int, zone: Zone) -> Bool 
 }
 
 // Returns the first second with room and the cap that set it, or none if there's room now. Room
-// only grows while nothing is shown, so this bisects the next eight days.
+// only grows while nothing is shown, so this bisects the next 32 days.
 fn wait(caps: [Cap], shown: [Showing], name: Str, now: Int, zone: Zone) -> (Int, Cap)? {
   var blocker = try caps.first_where(cap => is_full(cap, shown, name, now, zone))
-  var full = now, free = now + 8 * 86_400
+  var full = now, free = now + 32 * 86_400
   while free - full > 1 {
     middle = (full + free) / 2
     if caps.first_where(cap => is_full(cap, shown, name, middle, zone)) is some(cap) {

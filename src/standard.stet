@@ -64,7 +64,13 @@ pub fn simplify(written: [Cap]) -> List<Cap> {
   // The result allows just the same showings, so it's neither looser nor stricter.
   claim every history: List<Showing> { obeys_all(history, result) == obeys_all(history, written) }
 
-  without_redundant(sorted_without_repeats(written))
+  sorted = sorted_without_repeats(written)
+  if not sorted.any(cap => cap.window is :calendar(:month)) { return without_redundant(sorted) }
+
+  // A month isn't combined with other caps, so what follows from a cap might not be shown to follow
+  // from those that replace it. Only counts up to its own can guarantee a cap, so trying the
+  // largest first leaves those there when it's judged.
+  sorted_without_repeats(without_redundant(sorted.sorted_by(cap => cap.count)))
 }
 
 pub proof fn order_and_repeats_make_no_difference(a: [Cap], b: [Cap]) {

@@ -8,6 +8,20 @@ expect simplified("5/day@campaign,2/1h") == "2/1h,5/day@campaign"
 expect simplified("2/1h,48/day,47/24h") == "2/1h,47/24h"
 expect simplified("9/week,5/day,8/24h,4/1h@campaign") == "8/24h,5/day,9/week,4/1h@campaign"
 
+test "a month is sorted as 31 days, after 31d" {
+  expect simplified("9/32d,7/month,8/31d,6/30d") == "6/30d,8/31d,7/month,9/32d"
+}
+
+test "a cap still goes if the caps that guarantee it go because of a month" {
+  expect simplified("1/10m,4/28d@campaign,5/40330m") == "1/10m,4/28d@campaign"
+  expect simplified("1/10m,4/28d@campaign,5/40330m,2/month@campaign") == "1/10m,2/month@campaign"
+}
+
+test "a large count goes even if the one cap that guarantees it goes too" {
+  expect simplified("1/30m@campaign,40/23h@campaign,42/24h@campaign,1302/month")
+    == "1/30m@campaign,40/23h@campaign"
+}
+
 test "one of two equal caps stays" { expect simplified("2/1h,2/60m,2/3600s@ad") == "2/1h" }
 
 test "order and repeats make no difference" (small_caps: List<SmallCap>, seed: u32) {

@@ -15,7 +15,7 @@ pub table Problem | message: Str {
   not_a_cap       | "expected COUNT/WINDOW, such as 2/1h or 5/day@campaign"
   bad_count       | "the count must be a whole number, 1 or more"
   huge_count      | "the count is too large"
-  bad_window      | "the window must be day, week, or a number and one of s, m, h and d, such as 90m"
+  bad_window      | "the window must be day, week, month, or a number and one of s, m, h and d, such as 90m"
   empty_window    | "the window must last at least a second"
   huge_window     | "the window can't be longer than a billion days"
   bad_scope       | "the scope must be @ad or @campaign"
@@ -135,6 +135,7 @@ pub proof fn windows_mean_what_they_say(amount: Int) {
   claim parse_window("{amount}h") == :sliding(amount * 60 * 60)
   claim parse_window("{amount}d") == :sliding(amount * 24 * 60 * 60)
   claim parse_window("day") == :calendar(:day) and parse_window("week") == :calendar(:week)
+  claim parse_window("month") == :calendar(:month)
 }
 
 // Their round trip would also survive if both swapped the scopes.

@@ -7,8 +7,8 @@ test "the spec's example" {
 
 test "a cap has one standard spelling" {
   expect format(parse(" 02 / 3600s @ ad , 1/120m@campaign")) == "2/1h,1/2h@campaign"
-  expect format(parse("1/61s,1/90m,1/1d,1/36h,1/168h,1/week"))
-    == "1/61s,1/90m,1/24h,1/36h,1/7d,1/week"
+  expect format(parse("1/61s,1/90m,1/1d,1/36h,1/168h,1/week,1/month"))
+    == "1/61s,1/90m,1/24h,1/36h,1/7d,1/week,1/month"
 }
 
 test "the largest cap" {
@@ -40,7 +40,7 @@ test "a window that could be misread is refused" {
 }
 
 test "letters are lower case" {
-  expect problem_with("1/{each("1S", "1H", "1D", "Day", "WEEK")}") == :bad_window
+  expect problem_with("1/{each("1S", "1H", "1D", "Day", "WEEK", "Month")}") == :bad_window
   expect problem_with("1/1h@{each("Ad", "Campaign")}") == :bad_scope
 }
 

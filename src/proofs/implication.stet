@@ -14,6 +14,7 @@ spec fn span(window: Window) -> Int {
     :sliding(length) => length
     :calendar(:day) => 86_400
     :calendar(:week) => 604_800
+    :calendar(:month) => 31 * 86_400
   }
 }
 
@@ -23,6 +24,7 @@ spec fn anchor(window: Window, at: Int) -> Int {
     :sliding(_) => at
     :calendar(:day) => at.floor_div(86_400) * 86_400
     :calendar(:week) => at.floor_div(604_800) * 604_800
+    :calendar(:month) => months.first_day_of(months.month_of(at.floor_div(86_400))) * 86_400
   }
 }
 
