@@ -5,7 +5,9 @@
 // offset is the last one, so always if it never changes.
 import time
 import ./caps { Period, Time, Window, day_seconds }
-import ./months { Day }
+import ./months { Day, first_day_of, month_of }
+
+part spec/calendars
 
 // The clock was `minutes` ahead of UTC from the end of the era before, up to the second `until`.
 pub data Era { until: Time, minutes: time.Offset }

@@ -1,7 +1,9 @@
 // Puts caps into words.
 import unicode
+import ./calendars { Calendar }
 import ./caps { Cap, Window }
 import ./implication
+import ./lengths { Measured }
 import ./meaning { guarantee }
 import ./standard
 import ./syntax
@@ -30,26 +32,27 @@ fn describe(cap: Cap) -> Text {
 type Redundancy = repeated | guaranteed_by(Cap) | guaranteed_together
 
 // Says why the cap at this position isn't in the standard form, or returns none if it is.
-fn redundancy(written: [Cap], at: Int, kept: [Cap]) -> Redundancy? {
+fn redundancy(measured: Measured, written: [Cap], at: Int, kept: [Cap]) -> Redundancy? {
   require 0 <= at < written.size
-  proved require kept == standard.simplify(written)
+  proved require kept == standard.simplify(measured.calendar, written)
   claim (result is :repeated) == written[..at].has(written[at])
   claim (result is none) == (kept.has(written[at]) and not written[..at].has(written[at]))
 
   // A cap that's named is one that stays, and is enough by itself.
   claim if result is :guaranteed_by(source) {
-    kept.has(source) and guarantee([source], written[at])
+    kept.has(source) and guarantee(measured.calendar, [source], written[at])
   }
 
   claim if result is :guaranteed_together {
-    guarantee(kept, written[at]) and not kept.any(other => implication.implies(other, written[at]))
+    guarantee(measured.calendar, kept, written[at])
+      and not kept.any(other => implication.implies(measured, other, written[at]))
   }
 
   cap = written[at]
   if written[..at].has(cap) { return :repeated }
   if kept.has(cap) { return none }
-  source =
-    kept.first_where(other => implication.implies(other, cap)) else return :guaranteed_together
+  source = kept.first_where(other => implication.implies(measured, other, cap))
+    else return :guaranteed_together
   :guaranteed_by(source)
 }
 
@@ -61,12 +64,13 @@ fn describe_redundancy(reason: Redundancy) -> Text {
   }
 }
 
-pub fn report(written: [Cap]) -> Text {
-  kept = standard.simplify(written)
+pub fn report(calendar: Calendar, written: [Cap]) -> Text {
+  kept = standard.simplify(calendar, written)
+  measured = Measured(calendar)
   var rows = List<List<Text>>()
   for at, cap in written {
     rows.push([syntax.format_cap(cap), describe(cap)])
-    if redundancy(written, at, kept) is some(reason) {
+    if redundancy(measured, written, at, kept) is some(reason) {
       rows.push(["", "redundant: {describe_redundancy(reason)}"])
     }
   }

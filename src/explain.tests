@@ -16,12 +16,13 @@ fn reasons(printed: Str) -> List<Text> {
 }
 
 test "a cap that was itself removed isn't named" {
-  expect reasons(report(syntax.parse("8/4h,4/2h,2/1h")))
+  expect reasons(report(calendars.utc, syntax.parse("8/4h,4/2h,2/1h")))
     == ["2/1h guarantees it", "2/1h guarantees it", ""]
 
   // Only 4/70m is enough by itself for 8/140m, and it's gone too.
   together = "the remaining caps together guarantee it"
-  expect reasons(report(syntax.parse("8/140m,4/70m,1/10m,3/1h"))) == [together, together, "", ""]
+  expect reasons(report(calendars.utc, syntax.parse("8/140m,4/70m,1/10m,3/1h")))
+    == [together, together, "", ""]
 }
 
 test "the model agrees with each reason that's printed" (
@@ -31,7 +32,7 @@ test "the model agrees with each reason that's printed" (
   d: SmallCap,
 ) {
   written = [a.cap(), b.cap(), c.cap(), d.cap()]
-  printed = report(written)
+  printed = report(calendars.utc, written)
   (_, some(standard_form)) = printed.cut_text("Standard form: ") else panic("no standard form")
   kept = syntax.parse(standard_form)
   found = reasons(printed)

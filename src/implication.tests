@@ -2,7 +2,7 @@ import ./model { SmallCap }
 import ./syntax
 
 fn follows(sources: Str, target: Str) -> Bool {
-  is_guaranteed(syntax.parse(sources), syntax.parse(target)[0])
+  is_guaranteed(Measured(calendars.utc), syntax.parse(sources), syntax.parse(target)[0])
 }
 
 test "sliding windows" {
@@ -55,7 +55,8 @@ test "one cap implies another just when the model can't break it" (
   source: SmallCap,
   target: SmallCap,
 ) {
-  expect implies(source.cap(), target.cap()) == not model.can_break([source.cap()], target.cap())
+  expect implies(Measured(calendars.utc), source.cap(), target.cap())
+    == not model.can_break([source.cap()], target.cap())
 }
 
 // Multiplying both counts by the same number doesn't change whether one cap guarantees the other.
@@ -66,7 +67,7 @@ test "counts above 1,000 are compared as exactly as small ones" (
   factor = each(1001, Int.max_value() / 9)
   large_source = Cap { ..source.cap(), count: source.cap().count * factor }
   large_target = Cap { ..target.cap(), count: target.cap().count * factor }
-  expect is_guaranteed([large_source], large_target)
+  expect is_guaranteed(Measured(calendars.utc), [large_source], large_target)
     == not model.can_break([source.cap()], target.cap())
 }
 
@@ -104,12 +105,14 @@ test "caps guarantee another just when the model can't break it" (
   target: SmallCap,
 ) {
   sources = [first.cap(), second.cap(), third.cap()]
-  expect is_guaranteed(sources, target.cap()) == not model.can_break(sources, target.cap())
+  expect is_guaranteed(Measured(calendars.utc), sources, target.cap())
+    == not model.can_break(sources, target.cap())
 }
 
 // Generated caps seldom need each other, so this tries every count against a few that do.
 test "combined caps agree with the model at every count" {
   sources = syntax.parse(each("1/6h,3/day", "1/6h,3/24h", "2/day,5/week", "1/12h,3/2d,6/week"))
   target = syntax.parse("{each(1..=9)}/{each("18h", "30h", "54h", "3d", "day", "week")}")[0]
-  expect is_guaranteed(sources, target) == not model.can_break(sources, target)
+  expect is_guaranteed(Measured(calendars.utc), sources, target)
+    == not model.can_break(sources, target)
 }

@@ -1,4 +1,5 @@
 // Decides which showings are allowed, and when the next one could be.
+import ./calendars { Calendar }
 import ./caps { Ad, Cap, Scope, Second, Showing, Time }
 import ./meaning { counts_at, has_room, is_full, is_in_scope, obeys, obeys_all, used }
 
@@ -15,22 +16,36 @@ pub spec fn allowed(outcomes: [Outcome]) -> [Showing] {
   outcomes.filter(outcome => outcome.wait is none).map(outcome => outcome.showing)
 }
 
-pub spec fn is_first_full(history: [Showing], all_caps: [Cap], cap: Cap, ad: Ad, now: Int) -> Bool {
+pub spec fn is_first_full(
+  calendar: Calendar,
+  history: [Showing],
+  all_caps: [Cap],
+  cap: Cap,
+  ad: Ad,
+  now: Int,
+) -> Bool {
   any at in 0..all_caps.size {
     all_caps[at] == cap
-      and is_full(history, cap, ad, now)
-      and has_room(history, all_caps[..at], ad, now)
+      and is_full(calendar, history, cap, ad, now)
+      and has_room(calendar, history, all_caps[..at], ad, now)
   }
 }
 
 // There's no wait if every cap has room now. Otherwise every cap has room when the wait ends, and
 // the one that it names is full at each second before that. If several are, it names the first.
-pub spec fn is_exact(wait: Wait?, history: [Showing], all_caps: [Cap], ad: Ad, now: Int) -> Bool {
-  Wait { until, cap } = wait else return has_room(history, all_caps, ad, now)
+pub spec fn is_exact(
+  calendar: Calendar,
+  wait: Wait?,
+  history: [Showing],
+  all_caps: [Cap],
+  ad: Ad,
+  now: Int,
+) -> Bool {
+  Wait { until, cap } = wait else return has_room(calendar, history, all_caps, ad, now)
   now < until
-    and has_room(history, all_caps, ad, until)
-    and is_first_full(history, all_caps, cap, ad, until - 1)
-    and every second in now..until { is_full(history, cap, ad, second) }
+    and has_room(calendar, history, all_caps, ad, until)
+    and is_first_full(calendar, history, all_caps, cap, ad, until - 1)
+    and every second in now..until { is_full(calendar, history, cap, ad, second) }
 }
 
 // The times of the showings that were allowed, in order.
@@ -49,12 +64,13 @@ fn Times.add(edit self, showing: Showing) {
 
 // Returns the first second from `now` on at which the cap has room. `times` are those that it
 // limits.
-fn reopening(cap: Cap, times: [Time], now: Time) -> Second {
+fn reopening(calendar: Calendar, cap: Cap, times: [Time], now: Time) -> Second {
   proved require is_in_order(times, now)
   claim result >= now
   claim every second: Int {
     if second >= now {
-      (times.count(time => counts_at(cap.window, time, second)) >= cap.count) == (second < result)
+      (times.count(time => counts_at(calendar, cap.window, time, second)) >= cap.count)
+        == (second < result)
     }
   }
 
@@ -62,21 +78,23 @@ fn reopening(cap: Cap, times: [Time], now: Time) -> Second {
 
   // The cap is full for as long as the oldest of the last `count` showings counts.
   oldest = times.size - cap.count
-  max(now, cap.window.expiry(times[oldest]))
+  max(now, calendar.expiry(cap.window, times[oldest]))
 }
 
 // One viewer's showings of one campaign's ads, up to the second `now`.
 pub type Ledger {
+  pub readonly calendar: Calendar,
   pub readonly caps: List<Cap>,
   pub readonly outcomes: List<Outcome> = [],
   pub readonly now: Time = 0,
   times: Times = Times {},
 }
   // The viewer never sees more than any cap allows.
-  claim obeys_all(allowed(@outcomes), @caps)
+  claim obeys_all(@calendar, allowed(@outcomes), @caps)
   // Each showing was judged by the allowed ones before it, and by no others.
   claim every at, outcome in @outcomes {
     is_exact(
+      @calendar,
       outcome.wait,
       allowed(@outcomes[..at]),
       @caps,
@@ -91,13 +109,14 @@ pub type Ledger {
 // names the first.
 fn Times.wait(
   self,
+  calendar: Calendar,
   all_caps: [Cap],
   ad: Ad,
   now: Time,
   history: ProofOnly<List<Showing>>,
 ) -> Wait? {
   proved require is_index_of(self, history, now)
-  claim is_exact(result, history, all_caps, ad, now)
+  claim is_exact(calendar, result, history, all_caps, ad, now)
 
   var longest: Wait? = none, until: Second = now
   spec var named_at = 0
@@ -107,18 +126,18 @@ fn Times.wait(
       wait.until == until
         and 0 <= named_at < at
         and all_caps[named_at] == wait.cap
-        and has_room(history, all_caps[..named_at], ad, until - 1)
-        and every second in now..until { is_full(history, wait.cap, ad, second) }
+        and has_room(calendar, history, all_caps[..named_at], ad, until - 1)
+        and every second in now..until { is_full(calendar, history, wait.cap, ad, second) }
     }
 
     invariant every second: Int {
-      if second >= until { has_room(history, all_caps[..at], ad, second) }
+      if second >= until { has_room(calendar, history, all_caps[..at], ad, second) }
     }
 
     times = @in_scope(cap.scope, ad)
     prove times == times_in_scope(history, cap.scope, ad) and is_in_order(times, now)
 
-    reopens = reopening(cap, times, now)
+    reopens = reopening(calendar, cap, times, now)
     if reopens > until {
       until = reopens
       longest = Wait { until, cap }
@@ -131,24 +150,24 @@ fn Times.wait(
 
 // Returns how long this ad has to wait after the latest showing that was tried.
 pub fn Ledger.next(self, ad: Ad) -> Wait? {
-  claim is_exact(result, allowed(@outcomes), @caps, ad, @now)
+  claim is_exact(@calendar, result, allowed(@outcomes), @caps, ad, @now)
 
-  @times.wait(@caps, ad, @now, proof_only(allowed(@outcomes)))
+  @times.wait(@calendar, @caps, ad, @now, proof_only(allowed(@outcomes)))
 }
 
 fn Ledger.attempt(edit self, showing: Showing) {
   proved require showing.time >= @now
-  claim @caps == old @caps and @now == showing.time
+  claim @calendar == old @calendar and @caps == old @caps and @now == showing.time
   claim @outcomes.map(outcome => outcome.showing)
     == (old @outcomes).map(outcome => outcome.showing) + [showing]
 
   spec history = allowed(@outcomes)
   spec before = @outcomes
   @now = showing.time
-  wait = @times.wait(@caps, showing.ad, @now, proof_only(history))
+  wait = @times.wait(@calendar, @caps, showing.ad, @now, proof_only(history))
   if wait is none {
-    prove every cap in @caps { obeys(history + [showing], cap) } by {
-      room_keeps_cap(history, cap, showing)
+    prove every cap in @caps { obeys(@calendar, history + [showing], cap) } by {
+      room_keeps_cap(@calendar, history, cap, showing)
     }
 
     @times.add(showing)
@@ -160,8 +179,8 @@ fn Ledger.attempt(edit self, showing: Showing) {
 }
 
 // Tries the showings in order of time. Those in the same second are tried in the order given.
-pub fn replay(take all_caps: List<Cap>, showings: [Showing]) -> Ledger {
-  claim result.caps == old all_caps
+pub fn replay(calendar: Calendar, take all_caps: List<Cap>, showings: [Showing]) -> Ledger {
+  claim result.calendar == calendar and result.caps == old all_caps
   claim is_permutation(result.outcomes.map(outcome => outcome.showing), showings)
   claim keeps_ties(
     result.outcomes.map(outcome => outcome.showing),
@@ -175,7 +194,7 @@ pub fn replay(take all_caps: List<Cap>, showings: [Showing]) -> Ledger {
   claim if result.outcomes.last() is some(last) { result.now == last.showing.time }
 
   in_order = showings.sorted_by(showing => showing.time)
-  var ledger = Ledger { caps: all_caps }
+  var ledger = Ledger { calendar, caps: all_caps }
   for at, showing in in_order {
     invariant ledger.outcomes.map(outcome => outcome.showing) == in_order[..at]
 

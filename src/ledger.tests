@@ -5,7 +5,11 @@ import ./syntax
 const day = 86_400
 
 fn tried(text: Str, showings: [(Time, Str)]) -> Ledger {
-  replay(syntax.parse(text), showings.map(((time, name)) => Showing { time, ad: Ad { name } }))
+  replay(
+    calendars.utc,
+    syntax.parse(text),
+    showings.map(((time, name)) => Showing { time, ad: Ad { name } }),
+  )
 }
 
 fn describe(wait: Wait?) -> Text {
@@ -77,7 +81,7 @@ test "each verdict and wait agrees with the model" (
 ) {
   all_caps = small_caps.map(small => small.cap())
   var shown = List<Showing>()
-  for outcome in replay(all_caps, showings_after(gaps)).outcomes {
+  for outcome in replay(calendars.utc, all_caps, showings_after(gaps)).outcomes {
     Showing { time, ad } = outcome.showing
     expect (outcome.wait is not none) == all_caps.any(cap => model.is_full(cap, shown, ad, time))
     if outcome.wait is some(wait) {
@@ -95,6 +99,7 @@ test "the standard form gives the same verdicts and waits" (
 ) {
   all_caps = small_caps.map(small => small.cap())
   showings = showings_after(gaps)
-  expect replay(standard.simplify(all_caps), showings).outcomes.map(outcome => outcome.wait?.until)
-    == replay(all_caps, showings).outcomes.map(outcome => outcome.wait?.until)
+  expect replay(calendars.utc, standard.simplify(calendars.utc, all_caps), showings).outcomes
+      .map(outcome => outcome.wait?.until)
+    == replay(calendars.utc, all_caps, showings).outcomes.map(outcome => outcome.wait?.until)
 }

@@ -3,6 +3,7 @@ must only panic explicitly
 import cli
 import io
 import system
+import ./calendars
 import ./caps { Cap, Showing }
 import ./clock
 import ./explain
@@ -59,12 +60,19 @@ fn run(command: Command) {
   // Each command works on the caps just as they were written, and prints nothing but its report.
   claim if succeeds {
     match command {
-      :explain(text) => io.printed() == explain.report(syntax.parse(text))
-      :simplify(text) => io.printed() == "{syntax.format(standard.simplify(syntax.parse(text)))}\n"
+      :explain(text) => io.printed() == explain.report(calendars.utc, syntax.parse(text))
+      :simplify(text) =>
+        io.printed() == "{syntax.format(standard.simplify(calendars.utc, syntax.parse(text)))}\n"
       :replay(text, options) => any read_showings(asked) returned showings {
         asked == options
-          and io.printed()
-            == timeline.report(ledger.replay(syntax.parse(text), showings), options.utc_offset)
+          and io.printed() == timeline.report(
+            ledger.replay(
+              calendars.fixed(options.utc_offset.minutes),
+              syntax.parse(text),
+              showings,
+            ),
+            options.utc_offset,
+          )
       }
     }
   }
@@ -73,10 +81,16 @@ fn run(command: Command) {
   claim if read_caps failed _ or read_showings failed _ { fails and io.printed() == "" }
 
   output = match command {
-    :explain(text) => explain.report(read_caps(text))
-    :simplify(text) => "{syntax.format(standard.simplify(read_caps(text)))}\n"
-    :replay(text, options) =>
-      timeline.report(ledger.replay(read_caps(text), read_showings(options)), options.utc_offset)
+    :explain(text) => explain.report(calendars.utc, read_caps(text))
+    :simplify(text) => "{syntax.format(standard.simplify(calendars.utc, read_caps(text)))}\n"
+    :replay(text, options) => timeline.report(
+      ledger.replay(
+        calendars.fixed(options.utc_offset.minutes),
+        read_caps(text),
+        read_showings(options),
+      ),
+      options.utc_offset,
+    )
   }
 
   io.with_stdout(add => add(output)) catch e {

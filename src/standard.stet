@@ -1,6 +1,8 @@
 // The standard form of a list of caps.
+import ./calendars { Calendar }
 import ./caps { Cap, Showing }
 import ./implication
+import ./lengths { Measured }
 import ./meaning { obeys_all }
 
 // The order that NOTES.md gives.
@@ -32,29 +34,33 @@ fn sorted_without_repeats(written: [Cap]) -> List<Cap> {
 }
 
 // Removes each cap that the rest are shown to guarantee, starting with the last.
-fn without_redundant(all_caps: [Cap]) -> List<Cap> {
+fn without_redundant(calendar: Calendar, all_caps: [Cap]) -> List<Cap> {
   claim every cap in result { all_caps.has(cap) }
-  claim every history: List<Showing> { obeys_all(history, result) == obeys_all(history, all_caps) }
+  claim every history: List<Showing> {
+    obeys_all(calendar, history, result) == obeys_all(calendar, history, all_caps)
+  }
+
   claim if is_in_order(all_caps) { is_in_order(result) }
   claim result.is_empty() == all_caps.is_empty()
 
+  measured = Measured(calendar)
   var kept = copy all_caps
   for at in reverse 0..kept.size {
     // Whatever has been removed so far is still guaranteed by what's left.
     invariant every history: List<Showing> {
-      if obeys_all(history, kept) { obeys_all(history, all_caps) }
+      if obeys_all(calendar, history, kept) { obeys_all(calendar, history, all_caps) }
     }
 
     // Each cap is judged without those that have gone, so two caps can't remove each other.
     candidate = kept.remove(at)
-    if not implication.is_guaranteed(kept, candidate) { kept.insert(at, candidate) }
+    if not implication.is_guaranteed(measured, kept, candidate) { kept.insert(at, candidate) }
   }
 
   kept
 }
 
 // Sorts the caps, and removes each one that the rest are shown to guarantee.
-pub fn simplify(written: [Cap]) -> List<Cap> {
+pub fn simplify(calendar: Calendar, written: [Cap]) -> List<Cap> {
   claim every cap in result { written.has(cap) }
   claim is_in_order(result)
 
@@ -62,20 +68,24 @@ pub fn simplify(written: [Cap]) -> List<Cap> {
   claim result.is_empty() == written.is_empty()
 
   // The result allows just the same showings, so it's neither looser nor stricter.
-  claim every history: List<Showing> { obeys_all(history, result) == obeys_all(history, written) }
+  claim every history: List<Showing> {
+    obeys_all(calendar, history, result) == obeys_all(calendar, history, written)
+  }
 
   sorted = sorted_without_repeats(written)
-  if not sorted.any(cap => cap.window is :calendar(:month)) { return without_redundant(sorted) }
+  if calendar.eras.is_empty() and not sorted.any(cap => cap.window is :calendar(:month)) {
+    return without_redundant(calendar, sorted)
+  }
 
-  // A month isn't combined with other caps, so what follows from a cap might not be shown to follow
-  // from those that replace it. Only counts up to its own can guarantee a cap, so trying the
-  // largest first leaves those there when it's judged.
-  sorted_without_repeats(without_redundant(sorted.sorted_by(cap => cap.count)))
+  // With a month or a changing clock, not all caps can be combined. So what follows from a cap
+  // might not be shown to follow from those that replace it. Only counts up to its own can
+  // guarantee a cap, so trying the largest first leaves those there when it's judged.
+  sorted_without_repeats(without_redundant(calendar, sorted.sorted_by(cap => cap.count)))
 }
 
-pub proof fn order_and_repeats_make_no_difference(a: [Cap], b: [Cap]) {
+pub proof fn order_and_repeats_make_no_difference(calendar: Calendar, a: [Cap], b: [Cap]) {
   require have_same_caps(a, b)
-  claim simplify(a) == simplify(b)
+  claim simplify(calendar, a) == simplify(calendar, b)
 
   same_members_sorted(sorted_without_repeats(a), sorted_without_repeats(b), comes_before)
 }

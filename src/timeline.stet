@@ -58,8 +58,10 @@ fn verdict_row(outcome: Outcome, campaign: clock.Offset) -> Row {
 spec fn is_earliest(second: Int, replayed: Ledger, ad: Ad) -> Bool {
   history = ledger.allowed(replayed.outcomes)
   second >= replayed.now
-    and has_room(history, replayed.caps, ad, second)
-    and every earlier in replayed.now..second { not has_room(history, replayed.caps, ad, earlier) }
+    and has_room(replayed.calendar, history, replayed.caps, ad, second)
+    and every earlier in replayed.now..second {
+      not has_room(replayed.calendar, history, replayed.caps, ad, earlier)
+    }
 }
 
 fn next_row(replayed: Ledger, ad: Ad, campaign: clock.Offset) -> Row {

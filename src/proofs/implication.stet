@@ -9,30 +9,6 @@ spec fn between(history: [Showing], scope: Scope, ad: Ad, from: Int, to: Int) ->
 
 spec fn is_within(inner: Scope, outer: Scope) -> Bool { inner == outer or outer is :campaign }
 
-spec fn span(window: Window) -> Int {
-  match window {
-    :sliding(length) => length
-    :calendar(:day) => 86_400
-    :calendar(:week) => 604_800
-    :calendar(:month) => 31 * 86_400
-  }
-}
-
-// Where the last window that has the second `at` in it begins.
-spec fn anchor(window: Window, at: Int) -> Int {
-  match window {
-    :sliding(_) => at
-    :calendar(:day) => at.floor_div(86_400) * 86_400
-    :calendar(:week) => at.floor_div(604_800) * 604_800
-    :calendar(:month) => months.first_day_of(months.month_of(at.floor_div(86_400))) * 86_400
-  }
-}
-
-// The earliest second whose showings still count at `now`.
-spec fn first_counted(window: Window, now: Int) -> Int {
-  if window is :sliding(length) { now - length + 1 } else { anchor(window, now) }
-}
-
 proof fn widen_stretch(
   history: [Showing],
   scope: Scope,
@@ -46,27 +22,35 @@ proof fn widen_stretch(
   claim between(history, scope, ad, from, to) <= between(history, scope, ad, wider_from, wider_to)
 }
 
-proof fn used_is_a_stretch(history: [Showing], cap: Cap, ad: Ad, now: Int) {
-  claim used(history, cap, ad, now)
-    == between(history, cap.scope, ad, first_counted(cap.window, now), now + 1)
+proof fn used_is_a_stretch(calendar: Calendar, history: [Showing], cap: Cap, ad: Ad, now: Int) {
+  claim used(calendar, history, cap, ad, now)
+    == between(history, cap.scope, ad, start_of(calendar, cap.window, now), now + 1)
 }
 
-proof fn one_window_is_limited(history: [Showing], cap: Cap, scope: Scope, ad: Ad, from: Int) {
-  require obeys(history, cap), is_within(scope, cap.scope)
-  claim between(history, scope, ad, from, anchor(cap.window, from) + span(cap.window)) <= cap.count
+proof fn one_window_is_limited(
+  calendar: Calendar,
+  history: [Showing],
+  cap: Cap,
+  scope: Scope,
+  ad: Ad,
+  from: Int,
+) {
+  require obeys(calendar, history, cap), is_within(scope, cap.scope)
+  claim between(history, scope, ad, from, expiry_of(calendar, cap.window, from)) <= cap.count
 
-  end = anchor(cap.window, from) + span(cap.window)
+  end = expiry_of(calendar, cap.window, from)
 
   // `obeys` speaks of the seconds that fit in an Int, and no showing is anywhere near the others.
   if -(1 << 62) < end < 1 << 62 {
-    used_is_a_stretch(history, cap, ad, end - 1)
-    widen_stretch(history, cap.scope, ad, from, end, first_counted(cap.window, end - 1), end)
+    used_is_a_stretch(calendar, history, cap, ad, end - 1)
+    widen_stretch(history, cap.scope, ad, from, end, start_of(calendar, cap.window, end - 1), end)
   } else {
     prove between(history, scope, ad, from, end) == 0
   }
 }
 
 proof fn windows_are_limited(
+  calendar: Calendar,
   history: [Showing],
   cap: Cap,
   scope: Scope,
@@ -74,42 +58,53 @@ proof fn windows_are_limited(
   from: Int,
   windows: Int,
 ) {
-  require obeys(history, cap), is_within(scope, cap.scope), windows >= 1
+  require obeys(calendar, history, cap), is_within(scope, cap.scope), windows >= 1
   decreases windows
-  claim between(history, scope, ad, from, anchor(cap.window, from) + windows * span(cap.window))
+  claim between(history, scope, ad, from, reach(calendar, cap.window, from, windows))
     <= windows * cap.count
 
-  one_window_is_limited(history, cap, scope, ad, from)
+  one_window_is_limited(calendar, history, cap, scope, ad, from)
   if windows > 1 {
-    middle = anchor(cap.window, from) + span(cap.window)
-    windows_are_limited(history, cap, scope, ad, middle, windows - 1)
+    middle = expiry_of(calendar, cap.window, from)
+    windows_are_limited(calendar, history, cap, scope, ad, middle, windows - 1)
   }
 }
 
-proof fn covered_cap_is_obeyed(history: [Showing], source: Cap, target: Cap, windows: Int) {
-  require obeys(history, source), is_within(target.scope, source.scope)
+proof fn covered_cap_is_obeyed(
+  calendar: Calendar,
+  history: [Showing],
+  source: Cap,
+  target: Cap,
+  windows: Int,
+) {
+  require obeys(calendar, history, source), is_within(target.scope, source.scope)
   require windows >= 1, windows * source.count <= target.count
   require every now: Int {
-    now < anchor(source.window, first_counted(target.window, now)) + windows * span(source.window)
+    now < reach(calendar, source.window, start_of(calendar, target.window, now), windows)
   }
 
-  claim obeys(history, target)
+  claim obeys(calendar, history, target)
 
   prove every ad: Ad {
-    every now: Int { used(history, target, ad, now) <= target.count }
+    every now: Int { used(calendar, history, target, ad, now) <= target.count }
   } by {
-    from = first_counted(target.window, now)
-    windows_are_limited(history, source, target.scope, ad, from, windows)
+    from = start_of(calendar, target.window, now)
+    windows_are_limited(calendar, history, source, target.scope, ad, from, windows)
   }
 }
 
-spec fn window_end(window: Window, from: Int) -> Int { anchor(window, from) + span(window) }
+spec fn repeats_weekly(calendar: Calendar, window: Window) -> Bool {
+  calendar.eras.is_empty() and window is not :calendar(:month)
+}
 
 spec data Shift { seconds: Int }
 
 // Moving everything by this much makes no difference to these caps.
-spec fn is_harmless(sources: [Cap], shift: Shift) -> Bool {
-  shift.seconds.floor_mod(604_800) == 0 or every source in sources { source.window is :sliding(_) }
+spec fn is_harmless(calendar: Calendar, sources: [Cap], shift: Shift) -> Bool {
+  every source in sources {
+    source.window is :sliding(_)
+      or (shift.seconds.floor_mod(604_800) == 0 and repeats_weekly(calendar, source.window))
+  }
 }
 
 // The showings that all of these caps limit.
@@ -118,12 +113,12 @@ spec fn common_scope(sources: [Cap]) -> Scope {
 }
 
 // `sources` allow at most `count` showings in this stretch, and in each one that's just like it.
-spec fn at_most(sources: [Cap], from: Int, to: Int, count: Int) -> Bool {
+spec fn at_most(calendar: Calendar, sources: [Cap], from: Int, to: Int, count: Int) -> Bool {
   opaque
   every history: List<Showing> {
     every ad: Ad {
       every shift: Shift {
-        if obeys_all(history, sources) and is_harmless(sources, shift) {
+        if obeys_all(calendar, history, sources) and is_harmless(calendar, sources, shift) {
           between(history, common_scope(sources), ad, from + shift.seconds, to + shift.seconds)
             <= count
         }
@@ -132,28 +127,42 @@ spec fn at_most(sources: [Cap], from: Int, to: Int, count: Int) -> Bool {
   }
 }
 
-proof fn extend_by_a_window(sources: [Cap], source: Cap, from: Int, to: Int, count: Int) {
-  require at_most(sources, from, to, count), sources.has(source)
-  claim at_most(sources, from, window_end(source.window, to), count + source.count)
+proof fn extend_by_a_window(
+  calendar: Calendar,
+  sources: [Cap],
+  source: Cap,
+  from: Int,
+  to: Int,
+  count: Int,
+) {
+  require at_most(calendar, sources, from, to, count), sources.has(source)
+  claim at_most(
+    calendar,
+    sources,
+    from,
+    expiry_of(calendar, source.window, to),
+    count + source.count,
+  )
 
   scope = common_scope(sources)
-  end = window_end(source.window, to)
+  end = expiry_of(calendar, source.window, to)
   prove every history: List<Showing> {
     every ad: Ad {
       every shift: Shift {
-        if obeys_all(history, sources) and is_harmless(sources, shift) {
+        if obeys_all(calendar, history, sources) and is_harmless(calendar, sources, shift) {
           between(history, scope, ad, from + shift.seconds, end + shift.seconds)
             <= count + source.count
         }
       }
     }
   } by {
-    one_window_is_limited(history, source, scope, ad, to + shift.seconds)
+    one_window_is_limited(calendar, history, source, scope, ad, to + shift.seconds)
   }
 }
 
 // Applies a limit on a stretch to one of the target's windows that fits inside it, once shifted.
 proof fn limit_use(
+  calendar: Calendar,
   history: [Showing],
   sources: [Cap],
   target: Cap,
@@ -166,51 +175,68 @@ proof fn limit_use(
   require every source in sources { is_within(target.scope, source.scope) }
   require between(history, common_scope(sources), ad, from + shift.seconds, to + shift.seconds)
     <= target.count
-  require from + shift.seconds == first_counted(target.window, now), now < to + shift.seconds
-  claim used(history, target, ad, now) <= target.count
+  require from + shift.seconds == start_of(calendar, target.window, now), now < to + shift.seconds
+  claim used(calendar, history, target, ad, now) <= target.count
 }
 
-proof fn one_window_stands_for_all(sources: [Cap], target: Cap, end: Int) {
+proof fn one_window_stands_for_all(calendar: Calendar, sources: [Cap], target: Cap, end: Int) {
   require every source in sources {
     is_within(target.scope, source.scope) and source.window is :sliding(_)
   }
 
-  require at_most(sources, 0, end, target.count), end >= span(target.window)
-  claim guarantee(sources, target)
+  require at_most(calendar, sources, 0, end, target.count)
+  require every now: Int { now - start_of(calendar, target.window, now) < end }
+  claim guarantee(calendar, sources, target)
 
   prove every history: List<Showing> {
     every ad: Ad {
       every now: Int {
-        if obeys_all(history, sources) { used(history, target, ad, now) <= target.count }
+        if obeys_all(calendar, history, sources) {
+          used(calendar, history, target, ad, now) <= target.count
+        }
       }
     }
   } by {
-    shift = Shift { seconds: first_counted(target.window, now) }
-    prove is_harmless(sources, shift)
-    limit_use(history, sources, target, ad, now, 0, end, shift)
+    shift = Shift { seconds: start_of(calendar, target.window, now) }
+    prove is_harmless(calendar, sources, shift)
+    limit_use(calendar, history, sources, target, ad, now, 0, end, shift)
   }
 }
 
-proof fn one_week_stands_for_all(sources: [Cap], target: Cap) {
+proof fn one_week_stands_for_all(calendar: Calendar, sources: [Cap], target: Cap) {
   require every source in sources { is_within(target.scope, source.scope) }
+  require repeats_weekly(calendar, target.window)
+  require every source in sources { repeats_weekly(calendar, source.window) }
   require every from in 0..604_800 {
-    at_most(sources, from, window_end(target.window, from), target.count)
+    at_most(calendar, sources, from, expiry_of(calendar, target.window, from), target.count)
   }
 
-  claim guarantee(sources, target)
+  claim guarantee(calendar, sources, target)
 
   prove every history: List<Showing> {
     every ad: Ad {
       every now: Int {
-        if obeys_all(history, sources) { used(history, target, ad, now) <= target.count }
+        if obeys_all(calendar, history, sources) {
+          used(calendar, history, target, ad, now) <= target.count
+        }
       }
     }
   } by {
-    first = first_counted(target.window, now)
+    first = start_of(calendar, target.window, now)
     from = first.floor_mod(604_800)
     shift = Shift { seconds: first - from }
-    prove is_harmless(sources, shift)
-    prove at_most(sources, from, window_end(target.window, from), target.count)
-    limit_use(history, sources, target, ad, now, from, window_end(target.window, from), shift)
+    prove is_harmless(calendar, sources, shift)
+    prove at_most(calendar, sources, from, expiry_of(calendar, target.window, from), target.count)
+    limit_use(
+      calendar,
+      history,
+      sources,
+      target,
+      ad,
+      now,
+      from,
+      expiry_of(calendar, target.window, from),
+      shift,
+    )
   }
 }

@@ -25,12 +25,15 @@ spec fn is_index_of(times: Times, history: [Showing], now: Int) -> Bool {
 }
 
 // A cap that has room for a showing isn't broken by it, then or later.
-proof fn room_keeps_cap(history: [Showing], cap: Cap, showing: Showing) {
-  require obeys(history, cap), not is_full(history, cap, showing.ad, showing.time)
+proof fn room_keeps_cap(calendar: Calendar, history: [Showing], cap: Cap, showing: Showing) {
+  require obeys(calendar, history, cap),
+    not is_full(calendar, history, cap, showing.ad, showing.time)
   require every earlier in history { earlier.time <= showing.time }
-  claim obeys(history + [showing], cap)
+  claim obeys(calendar, history + [showing], cap)
 
   prove every ad: Ad {
-    every now: Int { used(history + [showing], cap, ad, now) <= cap.count }
+    every now: Int {
+      used(calendar, history + [showing], cap, ad, now) <= cap.count
+    }
   }
 }
