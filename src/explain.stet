@@ -75,5 +75,6 @@ pub fn report(calendar: Calendar, written: [Cap]) -> Text {
     }
   }
 
-  "{unicode.format_table(rows, [])}\nStandard form: {syntax.format(kept)}\n"
+  place = if calendar.zone_name is some(name) { " in {name}" } else { "" }
+  "{unicode.format_table(rows, [])}\nStandard form{place}: {syntax.format(kept)}\n"
 }

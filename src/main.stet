@@ -3,7 +3,7 @@ must only panic explicitly
 import cli
 import io
 import system
-import ./calendars
+import ./calendars { Calendar }
 import ./caps { Cap, Showing }
 import ./clock
 import ./explain
@@ -12,15 +12,20 @@ import ./listing
 import ./standard
 import ./syntax
 import ./timeline
+import ./zones
 
 // Works with limits on how often one viewer may see an ad, such as 2/1h,5/day@campaign.
 //
 // A cap is COUNT/WINDOW for each ad, or COUNT/WINDOW@campaign for all ads together.
 // A window such as 30s, 15m, 1h or 7d slides with the clock. day, week and month reset at midnight.
 type Command =
-  | explain(caps: Text)         // say what each cap means, and which are redundant
-  | simplify(caps: Text)        // print the standard form, without redundant caps
-  | replay(caps: Text, Replay)  // say which showings were allowed, and when the next could be
+  | explain(caps: Text, Place)   // say what each cap means, and which are redundant
+  | simplify(caps: Text, Place)  // print the standard form, without redundant caps
+  | replay(caps: Text, Replay)   // say which showings were allowed, and when the next could be
+
+data Place {
+  zone: Text?,  // the time zone whose calendar counts, such as America/New_York
+}
 
 data Replay {
   file: cli.FileOrDash?,  // lines such as "2027-01-06T09:30 banner" (default: standard input)
@@ -28,9 +33,24 @@ data Replay {
 }
 
 Command is cli.Cli
+Place is cli.Cli { zone as "--zone NAME" }
 Replay is cli.Cli { file as "FILE", utc_offset as "--utc-offset OFFSET" }
 
 data Failure { exit_code: u8, message: Text }
+
+fn choose_calendar(zone: Text?, offset: clock.Offset?) -> Calendar {
+  claim if zone is none {
+    succeeds and result == calendars.fixed(offset?.minutes else 0)
+  }
+
+  claim if zone is some(name) and succeeds { zones.load(name) == result }
+
+  name = zone else return calendars.fixed((offset else clock.utc).minutes)
+  zones.load(name) else fail Failure {
+    exit_code: 2,
+    message: "unknown time zone \"{name}\": expected an IANA name, such as America/New_York",
+  }
+}
 
 fn read_caps(text: Str) -> List<Cap> {
   syntax.parse(text) catch e {
@@ -60,9 +80,10 @@ fn run(command: Command) {
   // Each command works on the caps just as they were written, and prints nothing but its report.
   claim if succeeds {
     match command {
-      :explain(text) => io.printed() == explain.report(calendars.utc, syntax.parse(text))
-      :simplify(text) =>
-        io.printed() == "{syntax.format(standard.simplify(calendars.utc, syntax.parse(text)))}\n"
+      :explain(text, place) =>
+        io.printed() == explain.report(choose_calendar(place.zone, none), syntax.parse(text))
+      :simplify(text, place) => io.printed()
+        == "{syntax.format(standard.simplify(choose_calendar(place.zone, none), syntax.parse(text)))}\n"
       :replay(text, options) => any read_showings(asked) returned showings {
         asked == options
           and io.printed() == timeline.report(
@@ -81,8 +102,9 @@ fn run(command: Command) {
   claim if read_caps failed _ or read_showings failed _ { fails and io.printed() == "" }
 
   output = match command {
-    :explain(text) => explain.report(calendars.utc, read_caps(text))
-    :simplify(text) => "{syntax.format(standard.simplify(calendars.utc, read_caps(text)))}\n"
+    :explain(text, place) => explain.report(choose_calendar(place.zone, none), read_caps(text))
+    :simplify(text, place) =>
+      "{syntax.format(standard.simplify(choose_calendar(place.zone, none), read_caps(text)))}\n"
     :replay(text, options) => timeline.report(
       ledger.replay(
         calendars.fixed(options.utc_offset.minutes),

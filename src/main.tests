@@ -356,3 +356,31 @@ test "a wrong command line exits with 2" with scenarios {
     expect run_command("--help").stdout.contains("COUNT/WINDOW")
   })
 }
+
+test "explain and simplify remove only what's guaranteed in the zone" with scenarios {
+  expected = """
+    155/month  at most 155 showings of each ad per month, resetting at midnight as the month begins
+               redundant: 5/day guarantees it
+    5/day      at most 5 showings of each ad per day, resetting at midnight
+    5/24h      at most 5 showings of each ad in any 24 hours
+
+    Standard form in America/New_York: 5/24h,5/day
+    """
+  with_tool(() => {
+    expect run_command("explain 155/month,5/day,5/24h --zone America/New_York") == prints(expected)
+    expect run_command("explain 5/day,5/24h --zone Japan").stdout
+      .ends_with("\nStandard form in Japan: 5/24h\n")
+    expect run_command("simplify 1/day,2/24h,3/25h,7/week --zone Europe/Berlin")
+      == prints("2/24h,1/day")
+  })
+}
+
+test "an unknown zone is quoted, and exits with 2 even if a cap is bad too" with scenarios {
+  with_tool(() => {
+    expect run_command("{each("explain", "simplify")} {each("1/day", "x")} --zone America/Gotham")
+      == refuses(
+        2,
+        `unknown time zone "America/Gotham": expected an IANA name, such as America/New_York`,
+      )
+  })
+}
