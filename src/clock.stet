@@ -1,7 +1,9 @@
-// Reads and writes times on the campaign's clock, which is a fixed distance from UTC.
+// Reads and writes times on the campaign's clock.
 import time
+import ./calendars { Calendar }
 import ./caps { Second, Time, day_seconds }
 import ./months { days_before_1970, days_in_400_years }
+import ./zones
 
 part proofs/clock
 
@@ -53,8 +55,8 @@ pub Offset is FromText {
 const offset_start = ascii_set("Z+-")
 
 // Reads a time such as 2027-01-06T09:30:00, whose seconds may be left out. If it ends with an
-// offset, it's converted to the campaign's clock, and otherwise it's already on it.
-pub fn parse(text: Str, campaign: Offset) -> Time? {
+// offset, it's converted to a clock with the offset `campaign`, and otherwise it's already on it.
+fn parse(text: Str, campaign: Offset) -> Time? {
   (date_text, some(rest)) = text.cut('T') else return none
   date = try time.Date.parse(date_text)
   offset_at = rest.find_in_or_end(offset_start)
@@ -69,7 +71,7 @@ pub fn parse(text: Str, campaign: Offset) -> Time? {
 }
 
 // A wait may end after the year 9999, where std's dates stop.
-pub fn format(second: Second, campaign: Offset) -> Text {
+fn format(second: Second, campaign: Offset) -> Text {
   claim every on: time.Date {
     every at: time.TimeOfDay {
       if at.ms == 0 and second == second_at(on, at) {
@@ -106,8 +108,39 @@ pub fn format(second: Second, campaign: Offset) -> Text {
     + format_offset(campaign)
 }
 
-// A Time that's a multiple of a week is midnight as a Monday begins, which src/meaning.stet relies
-// on.
+pub type Listed = at(Time) | invalid | skipped | twice
+
+fn has_offset(text: Str) -> Bool {
+  (_, some(rest)) = text.cut('T') else return false
+  rest.find_in_or_end(offset_start) < rest.size
+}
+
+// Finds the second that a listed time means.
+pub fn read(text: Str, calendar: Calendar) -> Listed {
+  parsed = parse(text, Offset { minutes: calendar.last_minutes }) else return :invalid
+  if calendar.zone_name is none { return :at(parsed) }
+
+  // With an offset, that's the second itself. Without one, it's only what the clock showed.
+  if has_offset(text) {
+    return if calendar.reading_at(parsed) < zones.first_reading { :invalid } else { :at(parsed) }
+  }
+
+  if parsed < zones.first_reading { return :invalid }
+  match calendar.when_shown(parsed) {
+    :once(second) => if Time.of(second) is some(listed) { :at(listed) } else { :invalid }
+    :skipped => :skipped
+    :twice => :twice
+  }
+}
+
+// Writes what the clock shows at this second, with the offset that's in force then.
+pub fn write(second: Second, calendar: Calendar) -> Text {
+  reading = Second.of(calendar.reading_at(second)) else panic("a zone's times are from 2000 on")
+  format(reading, Offset { minutes: calendar.minutes_at(second) })
+}
+
+// A reading that's a multiple of a week is midnight as a Monday begins, which
+// src/spec/calendars.stet relies on.
 pub proof fn weeks_begin_on_monday(date: time.Date, of_day: time.TimeOfDay) {
   claim (second_at(date, of_day).floor_mod(7 * 86_400) == 0)
     == (date.weekday() == 1 and of_day.hour == 0 and of_day.minute == 0 and of_day.second == 0)

@@ -1,3 +1,5 @@
+import ./zone_model { calendar_of, distinct_names }
+
 fn at(text: Str) -> Time { parse(text, utc) else panic("{text} isn't a time") }
 
 test "days and weeks begin at multiples of their lengths" {
@@ -83,4 +85,52 @@ test "every offset is read and written" {
 test "a time's year is judged on the campaign's clock" {
   expect parse("0000-12-31T23:00-01:00", utc) == 0
   expect parse("0001-01-01T00:00+00:01", utc) is none
+}
+
+fn relisted(name: Str, text: Str) -> Text {
+  calendar = calendar_of(name)
+  match read(text, calendar) {
+    :at(second) => write(second, calendar)
+    :invalid => "invalid"
+    :skipped => "skipped"
+    :twice => "twice"
+  }
+}
+
+test "a time is refused from the first second that's skipped or repeated to the last" {
+  name = "America/New_York"
+  expect relisted(name, "2027-03-14T01:59:59") == "2027-03-14T01:59:59-05:00"
+  expect relisted(name, each("2027-03-14T02:00", "2027-03-14T02:59:59")) == "skipped"
+  expect relisted(name, "2027-03-14T03:00") == "2027-03-14T03:00:00-04:00"
+  expect relisted(name, "2027-11-07T00:59:59") == "2027-11-07T00:59:59-04:00"
+  expect relisted(name, each("2027-11-07T01:00", "2027-11-07T01:59:59")) == "twice"
+  expect relisted(name, "2027-11-07T02:00") == "2027-11-07T02:00:00-05:00"
+  expect relisted("Pacific/Apia", "2011-12-30T12:00") == "skipped"
+}
+
+test "a time with an offset is converted, even if the zone doesn't use that offset then" {
+  expect relisted("America/New_York", "2027-03-14T02:30-05:00") == "2027-03-14T03:30:00-04:00"
+  expect relisted("Europe/London", "2027-01-06T05:45+05:45") == "2027-01-06T00:00:00Z"
+}
+
+test "the years 2000 to 9999 are judged on the zone's clock" {
+  // Apia's offset was a day behind its last one then.
+  expect relisted("Pacific/Apia", each("2000-01-01T00:00", "2000-01-01T11:00Z"))
+    == "2000-01-01T00:00:00-11:00"
+  expect relisted("Pacific/Apia", each("1999-12-31T23:59:59", "2000-01-01T10:59:59Z")) == "invalid"
+  expect relisted("Asia/Tokyo", "1999-12-31T15:00Z") == "2000-01-01T00:00:00+09:00"
+  expect relisted("Asia/Tokyo", "9999-12-31T14:59:59Z") == "9999-12-31T23:59:59+09:00"
+  expect relisted("Asia/Tokyo", "9999-12-31T15:00Z") == "invalid"
+  expect relisted("America/New_York", "9999-12-31T23:59:59") == "9999-12-31T23:59:59-05:00"
+}
+
+test "in every zone, what's written on either side of a change reads back the same" {
+  for name in distinct_names() {
+    calendar = calendar_of(name)
+    for era in calendar.eras.first_items(200) + calendar.eras.last_items(2) {
+      for second in era.until - 1..=era.until {
+        expect read(write(second, calendar), calendar) == :at(second)
+      }
+    }
+  }
 }

@@ -1,5 +1,6 @@
 // Reads a list of showings, which has a line such as "2027-01-06T09:30 banner" for each.
 import unicode
+import ./calendars { Calendar }
 import ./caps { Ad, Showing }
 import ./clock
 
@@ -7,6 +8,9 @@ pub table Problem | message: Str {
   not_utf8        | "it isn't UTF-8"
   stray_break     | "lines must be separated by LF or CR LF"
   bad_time        | "expected a time in the years 1 to 9999, such as 2027-01-06T09:30:00"
+  bad_zone_time   | "expected a time in the years 2000 to 9999, such as 2027-01-06T09:30:00"
+  skipped_time    | "the zone's clock skips this time, so correct it or join an offset to it"
+  repeated_time   | "the zone's clock shows this time twice, so join an offset to it to say which"
   loose_offset    | "an offset must be joined to its time, and an ad's name can't begin with + or -"
   extra_words     | "an ad's name must be one word"
 }
@@ -17,9 +21,9 @@ spec fn has_ended(words: [Str], at: Int) -> Bool {
   word.starts_with("#")
 }
 
-spec fn lists(words: [Str], showing: Showing, campaign: clock.Offset) -> Bool {
+spec fn lists(words: [Str], showing: Showing, calendar: Calendar) -> Bool {
   not has_ended(words, 0)
-    and clock.parse(words[0], campaign) == showing.time
+    and clock.read(words[0], calendar) == :at(showing.time)
     and if has_ended(words, 1) {
       showing.ad.name == "ad"
     } else {
@@ -28,11 +32,11 @@ spec fn lists(words: [Str], showing: Showing, campaign: clock.Offset) -> Bool {
 }
 
 // The line is blank, or has a time and at most a name, as NOTES.md describes them.
-spec fn is_well_formed(text: Str, campaign: clock.Offset) -> Bool {
+spec fn is_well_formed(text: Str, calendar: Calendar) -> Bool {
   words = unicode.words(text)
   if unicode.trim(text).chars.any(char => is_line_break(char)) { return false }
   if has_ended(words, 0) { return true }
-  if clock.parse(words[0], campaign) is none { return false }
+  if clock.read(words[0], calendar) is not :at(_) { return false }
   if has_ended(words, 1) { return true }
   has_ended(words, 2) and not words[1].starts_with("+") and not words[1].starts_with("-")
 }
@@ -49,10 +53,10 @@ fn words_before_comment(text: Str) -> List<Str> {
 fn is_line_break(char: Char) -> Bool { char is '\n'..='\r' | '\u{85}' | '\u{2028}' | '\u{2029}' }
 
 // Returns none for a line that's blank or only a comment.
-pub fn parse_line(line: [u8], campaign: clock.Offset) -> Showing? {
+pub fn parse_line(line: [u8], calendar: Calendar) -> Showing? {
   // The first word is the time and the second is the name, with not a byte of it changed.
   claim if succeeds and result is some(showing) {
-    line.utf8() is some(text) and lists(unicode.words(text), showing, campaign)
+    line.utf8() is some(text) and lists(unicode.words(text), showing, calendar)
   }
 
   // No showing is skipped.
@@ -61,7 +65,7 @@ pub fn parse_line(line: [u8], campaign: clock.Offset) -> Showing? {
   }
 
   // A good line is never refused, and a bad one always is.
-  claim succeeds == (line.utf8() is some(text) and is_well_formed(text, campaign))
+  claim succeeds == (line.utf8() is some(text) and is_well_formed(text, calendar))
 
   text = line.utf8() else fail Problem.not_utf8
 
@@ -70,7 +74,17 @@ pub fn parse_line(line: [u8], campaign: clock.Offset) -> Showing? {
 
   words = words_before_comment(text)
   first = try words.first()
-  time = clock.parse(first, campaign) else fail Problem.bad_time
+  time = match clock.read(first, calendar) {
+    :at(second) => second
+    :invalid => fail if calendar.zone_name is none {
+      Problem.bad_time
+    } else {
+      Problem.bad_zone_time
+    }
+    :skipped => fail Problem.skipped_time
+    :twice => fail Problem.repeated_time
+  }
+
   name = words.get(1) else "ad"
   if name.starts_with("+") or name.starts_with("-") { fail Problem.loose_offset }
   if words.size > 2 { fail Problem.extra_words }

@@ -1,4 +1,4 @@
-fn read_line(line: [u8]) -> Showing? { parse_line(line, clock.utc) }
+fn read_line(line: [u8]) -> Showing? { parse_line(line, calendars.utc) }
 
 test "a line has a time, and may name an ad" {
   expect read_line(" 0001-01-01T00:01\tcafé#2 # a comment")

@@ -28,23 +28,39 @@ data Place {
 }
 
 data Replay {
-  file: cli.FileOrDash?,  // lines such as "2027-01-06T09:30 banner" (default: standard input)
-  utc_offset: clock.Offset = clock.utc,  // the clock whose midnight counts, such as +02:00
-}
+  file: cli.FileOrDash?,      // lines such as "2027-01-06T09:30 banner" (default: standard input)
+  zone: Text?,                // the time zone whose calendar counts, such as America/New_York
+  utc_offset: clock.Offset?,  // the clock whose midnight counts, such as +02:00 (default: Z)
+} where zone is none or utc_offset is none, "--zone and --utc-offset can't be used together"
 
 Command is cli.Cli
 Place is cli.Cli { zone as "--zone NAME" }
-Replay is cli.Cli { file as "FILE", utc_offset as "--utc-offset OFFSET" }
+
+Replay is cli.Cli {
+  file as "FILE", zone as "--zone NAME", utc_offset as "--utc-offset OFFSET"
+}
 
 data Failure { exit_code: u8, message: Text }
 
-fn choose_calendar(zone: Text?, offset: clock.Offset?) -> Calendar {
-  claim if zone is none {
-    succeeds and result == calendars.fixed(offset?.minutes else 0)
+spec fn is_asked_for(calendar: Calendar, zone: Text?, offset: clock.Offset?) -> Bool {
+  if zone is some(name) { return zones.load(name) == calendar }
+  calendar == calendars.fixed(offset?.minutes else 0)
+}
+
+fn chosen_calendar(command: Command) -> Calendar {
+  claim if succeeds {
+    match command {
+      :explain(_, place) | :simplify(_, place) => is_asked_for(result, place.zone, none)
+      :replay(_, options) => is_asked_for(result, options.zone, options.utc_offset)
+    }
   }
 
-  claim if zone is some(name) and succeeds { zones.load(name) == result }
+  asked: (Text?, clock.Offset?) = match command {
+    :explain(_, place) | :simplify(_, place) => (place.zone, none)
+    :replay(_, options) => (options.zone, options.utc_offset)
+  }
 
+  (zone, offset) = asked
   name = zone else return calendars.fixed((offset else clock.utc).minutes)
   zones.load(name) else fail Failure {
     exit_code: 2,
@@ -58,11 +74,11 @@ fn read_caps(text: Str) -> List<Cap> {
   }
 }
 
-fn read_showings(options: Replay) -> List<Showing> {
+fn read_showings(options: Replay, calendar: Calendar) -> List<Showing> {
   var showings = List<Showing>(), line_number = 0
   io.reader_or_stdin(options.file?.path()).each_line(line => {
     line_number += 1
-    if listing.parse_line(line, options.utc_offset) is some(showing) { showings.push(showing) }
+    if listing.parse_line(line, calendar) is some(showing) { showings.push(showing) }
   }) catch e {
     fail match e {
       listing.Problem(problem) => Failure {
@@ -80,39 +96,29 @@ fn run(command: Command) {
   // Each command works on the caps just as they were written, and prints nothing but its report.
   claim if succeeds {
     match command {
-      :explain(text, place) =>
-        io.printed() == explain.report(choose_calendar(place.zone, none), syntax.parse(text))
-      :simplify(text, place) => io.printed()
-        == "{syntax.format(standard.simplify(choose_calendar(place.zone, none), syntax.parse(text)))}\n"
-      :replay(text, options) => any read_showings(asked) returned showings {
+      :explain(text, _) =>
+        io.printed() == explain.report(chosen_calendar(command), syntax.parse(text))
+      :simplify(text, _) => io.printed()
+        == "{syntax.format(standard.simplify(chosen_calendar(command), syntax.parse(text)))}\n"
+      :replay(text, options) => any read_showings(asked, used) returned showings {
         asked == options
-          and io.printed() == timeline.report(
-            ledger.replay(
-              calendars.fixed(options.utc_offset.minutes),
-              syntax.parse(text),
-              showings,
-            ),
-            options.utc_offset,
-          )
+          and used == chosen_calendar(command)
+          and io.printed() == timeline.report(ledger.replay(used, syntax.parse(text), showings))
       }
     }
   }
 
-  // A bad cap or line stops it before anything is printed.
-  claim if read_caps failed _ or read_showings failed _ { fails and io.printed() == "" }
+  // A bad zone, cap or line stops it before anything is printed.
+  claim if chosen_calendar failed _ or read_caps failed _ or read_showings failed _ {
+    fails and io.printed() == ""
+  }
 
+  calendar = chosen_calendar(command)
   output = match command {
-    :explain(text, place) => explain.report(choose_calendar(place.zone, none), read_caps(text))
-    :simplify(text, place) =>
-      "{syntax.format(standard.simplify(choose_calendar(place.zone, none), read_caps(text)))}\n"
-    :replay(text, options) => timeline.report(
-      ledger.replay(
-        calendars.fixed(options.utc_offset.minutes),
-        read_caps(text),
-        read_showings(options),
-      ),
-      options.utc_offset,
-    )
+    :explain(text, _) => explain.report(calendar, read_caps(text))
+    :simplify(text, _) => "{syntax.format(standard.simplify(calendar, read_caps(text)))}\n"
+    :replay(text, options) =>
+      timeline.report(ledger.replay(calendar, read_caps(text), read_showings(options, calendar)))
   }
 
   io.with_stdout(add => add(output)) catch e {

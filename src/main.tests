@@ -329,12 +329,17 @@ test "every kind of bad line stops the replay with 1" with scenarios {
     :not_utf8 => concat(["2027-01-06T09:00 caf", [0xe9]])
     :stray_break => concat(["# note\u{2028}2027-01-06T09:00"])
     :bad_time => concat(["2027-01-06 09:00"])
+    :bad_zone_time => concat(["1999-12-31T23:59:59"])
+    :skipped_time => concat(["2027-03-14T02:30"])
+    :repeated_time => concat(["2027-11-07T01:30 banner"])
     :loose_offset => concat(["2027-01-06T09:00 +02:00"])
     :extra_words => concat(["2027-01-06T09:00 big banner"])
   }
 
+  is_about_zone = problem is :bad_zone_time | :skipped_time | :repeated_time
+  option = if is_about_zone { " --zone America/New_York" } else { "" }
   with_tool(() => {
-    expect run_command("replay 1/day", input: concat([
+    expect run_command("replay 1/day{option}", input: concat([
       "2027-01-06T08:00\n",
       line,
       "\n2027-01-06T10:00\n",
@@ -377,10 +382,117 @@ test "explain and simplify remove only what's guaranteed in the zone" with scena
 
 test "an unknown zone is quoted, and exits with 2 even if a cap is bad too" with scenarios {
   with_tool(() => {
-    expect run_command("{each("explain", "simplify")} {each("1/day", "x")} --zone America/Gotham")
+    expect run_command(
+      "{each("explain", "simplify", "replay")} {each("1/day", "x")} --zone America/Gotham"
+    )
       == refuses(
         2,
         `unknown time zone "America/Gotham": expected an IANA name, such as America/New_York`,
       )
+  })
+}
+
+test "replay follows London into summer time, and into a new month" with scenarios {
+  input = """
+    2027-03-27T12:00 banner
+    2027-03-27T23:59:59 banner
+    2027-03-28T09:00 video
+    2027-03-31T22:59:59Z video
+    2027-03-31T23:00Z video
+    """
+  expected = """
+    2027-03-27T12:00:00Z       banner  allowed
+    2027-03-27T23:59:59Z       banner  refused by 1/day until 2027-03-28T00:00:00Z
+    2027-03-28T09:00:00+01:00  video   allowed
+    2027-03-31T23:59:59+01:00  video   refused by 2/month@campaign until 2027-04-01T00:00:00+01:00
+    2027-04-01T00:00:00+01:00  video   allowed
+
+    3 allowed, 2 refused
+
+    Earliest next showing, as of 2027-04-01T00:00:00+01:00:
+    banner        2027-04-01T00:00:00+01:00  at once, as no cap is full
+    video         2027-04-02T00:00:00+01:00  set by 1/day
+    any other ad  2027-04-01T00:00:00+01:00  at once, as no cap is full
+    """
+  with_tool(() => {
+    expect run_command("replay 1/day,2/month@campaign --zone Europe/London", input: input)
+      == prints(expected)
+  })
+}
+
+test "replay tries showings in the order they happened, on a day of 25 hours" with scenarios {
+  input = """
+    2027-11-06T12:00 video
+    2027-11-07T01:30-04:00 banner
+    2027-11-07T01:10-05:00 banner
+    2027-11-07T06:30Z banner
+    2027-11-07T10:30 video
+    2027-11-07T23:30 banner
+    """
+  expected = """
+    2027-11-06T12:00:00-04:00  video   allowed
+    2027-11-07T01:30:00-04:00  banner  allowed
+    2027-11-07T01:10:00-05:00  banner  refused by 1/1h until 2027-11-07T01:30:00-05:00
+    2027-11-07T01:30:00-05:00  banner  allowed
+    2027-11-07T10:30:00-05:00  video   refused by 3/24h@campaign until 2027-11-07T11:00:00-05:00
+    2027-11-07T23:30:00-05:00  banner  refused by 2/day until 2027-11-08T00:00:00-05:00
+
+    3 allowed, 3 refused
+
+    Earliest next showing, as of 2027-11-07T23:30:00-05:00:
+    video         2027-11-07T23:30:00-05:00  at once, as no cap is full
+    banner        2027-11-08T00:00:00-05:00  set by 2/day
+    any other ad  2027-11-07T23:30:00-05:00  at once, as no cap is full
+    """
+  with_tool(() => {
+    expect run_command("replay 1/1h,2/day,3/24h@campaign --zone America/New_York", input: input)
+      == prints(expected)
+  })
+}
+
+test "a wait ends at 01:00 if midnight is skipped" with scenarios {
+  input = """
+    2024-09-07T20:00
+    2024-09-07T23:59:59
+    2024-09-08T01:00
+    """
+  expected = """
+    2024-09-07T20:00:00-04:00  ad  allowed
+    2024-09-07T23:59:59-04:00  ad  refused by 1/day until 2024-09-08T01:00:00-03:00
+    2024-09-08T01:00:00-03:00  ad  allowed
+
+    2 allowed, 1 refused
+
+    Earliest next showing, as of 2024-09-08T01:00:00-03:00:
+    ad            2024-09-09T00:00:00-03:00  set by 1/day
+    any other ad  2024-09-08T01:00:00-03:00  at once, as no cap is full
+    """
+  with_tool(() => {
+    expect run_command("replay 1/day --zone America/Santiago", input: input) == prints(expected)
+  })
+}
+
+test "a time that's shown twice is refused, with a request for an offset" with scenarios {
+  input = "2027-11-06T12:00 banner\n2027-11-07T01:30 banner\n"
+  with_tool(() => {
+    expect run_command("replay 1/day --zone America/New_York", input: input) == refuses(
+      1,
+      "line 2: the zone's clock shows this time twice, so join an offset to it to say which",
+    )
+  })
+}
+
+test "a zone can't be given with an offset, even one of zero" with scenarios {
+  command = each("explain", "simplify", "replay")
+  with_tool(() => {
+    ran = run_command("{command} 1/day --zone UTC --utc-offset {each("Z", "+02:00")}")
+    expect ran.exit_code == 2 and ran.stdout == "" and ran.stderr.contains("--utc-offset")
+  })
+}
+
+test "after 9999, a zone keeps its last offset, even in what would be winter" with scenarios {
+  with_tool(() => {
+    expect run_command("replay 1/182d --zone Australia/Sydney", input: "9999-12-31T23:59:59").stdout
+      .contains("\nad            10000-06-30T23:59:59+11:00  set by 1/182d\n")
   })
 }

@@ -1,5 +1,6 @@
 // Writes out a replay: each showing's verdict, and then when each ad could be shown next.
 import unicode
+import ./calendars { Calendar }
 import ./caps { Ad, Second }
 import ./clock
 import ./ledger { Ledger, Outcome }
@@ -35,23 +36,22 @@ fn printed_name(ad: Ad) -> Text {
   printed
 }
 
-fn verdict_row(outcome: Outcome, campaign: clock.Offset) -> Row {
-  claim result.0 == clock.format(outcome.showing.time, campaign)
+fn verdict_row(outcome: Outcome, calendar: Calendar) -> Row {
+  claim result.0 == clock.write(outcome.showing.time, calendar)
   claim result.1 == printed_name(outcome.showing.ad)
   claim if is_plain(outcome.showing.ad) { result.1 == outcome.showing.ad.name }
   claim (result.2 == "allowed") == (outcome.wait is none)
   claim if outcome.wait is some(wait) {
-    result.2
-      == "refused by {syntax.format_cap(wait.cap)} until {clock.format(wait.until, campaign)}"
+    result.2 == "refused by {syntax.format_cap(wait.cap)} until {clock.write(wait.until, calendar)}"
   }
 
   verdict = if outcome.wait is some(wait) {
-    "refused by {syntax.format_cap(wait.cap)} until {clock.format(wait.until, campaign)}"
+    "refused by {syntax.format_cap(wait.cap)} until {clock.write(wait.until, calendar)}"
   } else {
     "allowed"
   }
 
-  (clock.format(outcome.showing.time, campaign), printed_name(outcome.showing.ad), verdict)
+  (clock.write(outcome.showing.time, calendar), printed_name(outcome.showing.ad), verdict)
 }
 
 // The first second, from the latest listed time on, at which this ad would be allowed.
@@ -64,19 +64,19 @@ spec fn is_earliest(second: Int, replayed: Ledger, ad: Ad) -> Bool {
     }
 }
 
-fn next_row(replayed: Ledger, ad: Ad, campaign: clock.Offset) -> Row {
+fn next_row(replayed: Ledger, ad: Ad) -> Row {
   claim result.0 == printed_name(ad)
   claim if is_plain(ad) { result.0 == ad.name }
   claim any second: Second {
-    is_earliest(second, replayed, ad) and result.1 == clock.format(second, campaign)
+    is_earliest(second, replayed, ad) and result.1 == clock.write(second, replayed.calendar)
   }
 
   claim if replayed.next(ad) is some(wait) { result.2 == "set by {syntax.format_cap(wait.cap)}" }
 
   name = printed_name(ad)
   wait = replayed.next(ad)
-    else return (name, clock.format(replayed.now, campaign), "at once, as no cap is full")
-  (name, clock.format(wait.until, campaign), "set by {syntax.format_cap(wait.cap)}")
+    else return (name, clock.write(replayed.now, replayed.calendar), "at once, as no cap is full")
+  (name, clock.write(wait.until, replayed.calendar), "set by {syntax.format_cap(wait.cap)}")
 }
 
 // A wider cell sticks out of its column, or one long name would be paid for on every row.
@@ -105,7 +105,7 @@ fn format_rows(rows: [Row]) -> Text {
   text
 }
 
-pub fn report(replayed: Ledger, campaign: clock.Offset) -> Text {
+pub fn report(replayed: Ledger) -> Text {
   outcomes = replayed.outcomes
   if outcomes.is_empty() {
     return "No showings are listed, so the first may happen at any time.\n"
@@ -118,8 +118,8 @@ pub fn report(replayed: Ledger, campaign: clock.Offset) -> Text {
   ads.add(Ad { name: "any other ad" })
 
   allowed = outcomes.count(outcome => outcome.wait is none)
-  var output = format_rows(outcomes.map(outcome => verdict_row(outcome, campaign)))
+  var output = format_rows(outcomes.map(outcome => verdict_row(outcome, replayed.calendar)))
   output += "\n{allowed} allowed, {outcomes.size - allowed} refused\n"
-  output += "\nEarliest next showing, as of {clock.format(replayed.now, campaign)}:\n"
-  output + format_rows(ads.map(ad => next_row(replayed, ad, campaign)))
+  output += "\nEarliest next showing, as of {clock.write(replayed.now, replayed.calendar)}:\n"
+  output + format_rows(ads.map(ad => next_row(replayed, ad)))
 }

@@ -3,7 +3,7 @@ import ./caps { Showing }
 
 fn report_on(names: [Text]) -> Text {
   showings = names.map(name => Showing { time: 0, ad: Ad { name } })
-  report(ledger.replay(calendars.utc, syntax.parse("1/1h"), showings), clock.utc)
+  report(ledger.replay(calendars.utc, syntax.parse("1/1h"), showings))
 }
 
 test "a visible name is printed as it is, in any script" {

@@ -7,7 +7,10 @@ import ./caps { Time, day_seconds }
 import ./months { days_before_1970 }
 
 // Changes before this date are left out, so they can't keep a cap from being removed.
-pub const first_date = time.Date { year: 2000, month: 1, day: 1 }
+const first_date = time.Date { year: 2000, month: 1, day: 1 }
+
+// What a zone's clock shows as that date begins. No earlier time may be listed.
+pub const first_reading = (first_date.day_number() + days_before_1970) * day_seconds
 
 fn minutes_at(rules: zone.Zone, moment: Moment) -> time.Offset {
   seconds = rules.offset_at(moment).seconds
