@@ -1,7 +1,8 @@
 // These tests run the real main on a simulated machine.
 import time
 import server/scenarios { CommandResult, run_command, write_file }
-import ./replay_model { Zone }
+import ./replay_model { Offset }
+import ./zone_model
 
 fn with_tool(scene: fn()) { scenarios.run(main, autostart: false, scene) }
 
@@ -190,7 +191,7 @@ table Name | text: Str {
   capital  | "Banner"
 }
 
-data Line { quarter: Quarter, nudge: Nudge, name: Name, zone: Zone? }
+data Line { quarter: Quarter, nudge: Nudge, name: Name, offset: Offset? }
 type Lines = List<Line> where 1 <= it.size <= 12
 type ModelCaps = List<replay_model.Cap> where 1 <= it.size <= 4
 
@@ -205,15 +206,15 @@ test "replay prints just what the model does" (
   model_caps: ModelCaps,
   lines: Lines,
   saturday: Saturday,
-  campaign: Zone,
+  campaign: Offset,
 ) with scenarios {
   date = time.Date.parse(saturday.date) else panic("{saturday.date} isn't a date")
   midnight = date.start_of_day().seconds() - campaign.minutes * 60
   var input = "", listed = List<replay_model.Showing>()
   for line in lines {
     utc = midnight + line.quarter * 6 * 3600 + line.nudge
-    suffix = if line.zone is some(zone) { zone.suffix } else { "" }
-    input += "{replay_model.local_text(utc, line.zone else campaign)}{suffix} {line.name.text}\n"
+    suffix = if line.offset is some(offset) { offset.suffix } else { "" }
+    input += "{replay_model.local_text(utc, (line.offset else campaign).rules())}{suffix} {line.name.text}\n"
     listed.push(replay_model.Showing {
       utc,
       name: if line.name is :unnamed { "ad" } else { line.name.text },
@@ -223,7 +224,56 @@ test "replay prints just what the model does" (
   written = model_caps.map(cap => cap.written()).join(",")
   with_tool(() => {
     expect run_command("replay {written} --utc-offset {campaign.suffix}", input: input)
-      == CommandResult { stdout: replay_model.output(model_caps, listed, campaign) }
+      == CommandResult { stdout: replay_model.output(model_caps, listed, campaign.rules()) }
+  })
+}
+
+table Change           | zone: Str             | moment: Str {
+  forward              | "America/New_York"    | "2027-03-14T07:00:00Z"
+  back                 | "America/New_York"    | "2027-11-07T06:00:00Z"
+  to_zero_at_month_end | "Europe/London"       | "2027-10-31T01:00:00Z"
+  over_midnight        | "America/Santiago"    | "2024-09-08T04:00:00Z"
+  from_midnight        | "America/Santiago"    | "2024-04-07T03:00:00Z"
+  to_midnight          | "America/Havana"      | "2024-11-03T05:00:00Z"
+  back_into_last_month | "America/St_Johns"    | "2009-11-01T02:31:00Z"
+  into_monday          | "Asia/Tehran"         | "2021-03-21T20:30:00Z"
+  half_an_hour         | "Australia/Lord_Howe" | "2027-04-03T15:00:00Z"
+  over_a_date          | "Pacific/Apia"        | "2011-12-30T10:00:00Z"
+}
+
+test "in a zone, replay prints just what the model does" (model_caps: ModelCaps, lines: Lines)
+    with scenarios {
+  change = each(Change.all)
+  rules = zone_model.rules_of(change.zone)
+  changed = time.parse(change.moment) else panic("{change.moment} isn't a time")
+  expect rules.next_change(changed - 1s) == changed
+
+  // Here the showings fall on or beside a half hour, at or near the change or a day to either side.
+  var input = "", listed = List<replay_model.Showing>()
+  for line in lines {
+    utc = changed.seconds()
+      + (line.quarter % 3 - 1) * 86_400
+      + (line.quarter / 3 - 6) * 1800
+      + line.nudge
+    is_unique = rules.to_moment(rules.to_local(Moment.from_seconds(utc))) is :unique(_)
+    offset = line.offset else Offset.utc
+    input += if line.offset is none and is_unique {
+      replay_model.local_text(utc, rules)
+    } else {
+      replay_model.local_text(utc, offset.rules()) + offset.suffix
+    }
+
+    input += " {line.name.text}\n"
+    listed.push(replay_model.Showing {
+      utc,
+      name: if line.name is :unnamed { "ad" } else { line.name.text },
+    })
+  }
+
+  written = model_caps.map(cap => cap.written()).join(",")
+  with_tool(() => {
+    expect run_command("replay {written} --zone {change.zone}", input: input)
+      == CommandResult { stdout: replay_model.output(model_caps, listed, rules) }
   })
 }
 

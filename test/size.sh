@@ -12,6 +12,11 @@ awk 'BEGIN {
 grep -qx '480000 allowed, 520000 refused' out
 grep -qx 'any other ad  2027-01-13T00:00:00Z  set by 40000/day@campaign' out
 
+# The same in a zone that has 16,000 changes of offset to search.
+"$PROGRAM" replay 2/1h,40000/day@campaign,300000/month@campaign --zone America/New_York times > out
+grep -qx '300000 allowed, 700000 refused' out
+grep -qx 'any other ad  2027-02-01T00:00:00-05:00  set by 300000/month@campaign' out
+
 # One name of 10,000 letters among 10,000 short ones. That's 200 KB, and each row needs about 70 bytes.
 awk 'BEGIN {
   printf "2027-01-06T09:00 "
@@ -25,4 +30,6 @@ grep -qx '2 allowed, 9999 refused' out
 # 5,000 caps of which none is redundant, since each allows a lower rate than those before it.
 caps=$(awk 'BEGIN { for (n = 1; n <= 5000; n++) printf "%s%d/%ds", (n > 1 ? "," : ""), n, n * n }')
 "$PROGRAM" simplify "$caps" > out
+[ "$(tr ',' '\n' < out | wc -l)" -eq 5000 ]
+"$PROGRAM" simplify "$caps,9999/month" --zone America/New_York > out
 [ "$(tr ',' '\n' < out | wc -l)" -eq 5000 ]
