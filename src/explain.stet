@@ -35,6 +35,7 @@ type Redundancy = repeated | guaranteed_by(Cap) | guaranteed_together
 fn redundancy(measured: Measured, written: [Cap], at: Int, kept: [Cap]) -> Redundancy? {
   require 0 <= at < written.size
   proved require kept == standard.simplify(measured.calendar, written)
+  proved require every cap in written { guarantee(measured.calendar, kept, cap) }
   claim (result is :repeated) == written[..at].has(written[at])
   claim (result is none) == (kept.has(written[at]) and not written[..at].has(written[at]))
 

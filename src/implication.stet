@@ -1,7 +1,10 @@
 // Decides whether some caps guarantee another.
-import ./calendars { Calendar, expiry_of, reach, start_of }
-import ./caps { Ad, Cap, Count, Period, Scope, Second, Showing, Window, max_length, week_seconds }
+import ./calendars { Calendar, day_of, expiry_of, period_with, reach, start_of }
+import ./caps {
+  Ad, Cap, Count, Length, Period, Scope, Second, Showing, Window, max_length, week_seconds,
+}
 import ./lengths { Measured }
+import ./months
 import ./meaning { counts_at, guarantee, is_in_scope, obeys, obeys_all, used }
 
 part proofs/implication
@@ -32,9 +35,21 @@ fn windows_to_cover(measured: Measured, source: Window, target: Window) -> Int {
   }
 
   match (source, target) {
-    (:sliding(length), _) => measured.longest(target).ceil_div(length)
+    (:sliding(length), _) => {
+      windows = measured.longest(target).ceil_div(length)
+      prove every now: Int {
+        now < reach(calendar, source, start_of(calendar, target, now), windows)
+      } by {
+        sliding_windows_add_up(calendar, length, start_of(calendar, target, now), windows)
+      }
+
+      windows
+    }
     (:calendar(period), :sliding(length)) => measured.most_touched(period, length)
-    (:calendar(period), :calendar(other)) => periods_to_cover(period, other)
+    (:calendar(period), :calendar(other)) => {
+      proof periods_are_covered(calendar, period, other)
+      periods_to_cover(period, other)
+    }
   }
 }
 
@@ -155,7 +170,8 @@ pub fn is_guaranteed(measured: Measured, sources: [Cap], target: Cap) -> Bool {
   // Months don't repeat each week. But each fits in 31 days, so that window can stand in for one.
   weekly = relevant.filter(source => source.window is not :calendar(:month))
   if target.window is :calendar(:month) {
-    imply_all_week(calendar, weekly, Cap { ..target, window: :sliding(target.window.length()) })
+    wider = Cap { ..target, window: :sliding(target.window.length()) }
+    implies(measured, wider, target) and imply_all_week(calendar, weekly, wider)
   } else {
     imply_all_week(calendar, weekly, target)
   }

@@ -1,6 +1,6 @@
 // Decides which showings are allowed, and when the next one could be.
-import ./calendars { Calendar }
-import ./caps { Ad, Cap, Scope, Second, Showing, Time }
+import ./calendars { Calendar, expiry_of }
+import ./caps { Ad, Cap, Scope, Second, Showing, Time, Window }
 import ./meaning { counts_at, has_room, is_full, is_in_scope, obeys, obeys_all, used }
 
 part proofs/ledger
@@ -78,6 +78,7 @@ fn reopening(calendar: Calendar, cap: Cap, times: [Time], now: Time) -> Second {
 
   // The cap is full for as long as the oldest of the last `count` showings counts.
   oldest = times.size - cap.count
+  proof oldest_decides(calendar, cap.window, times, now, oldest)
   max(now, calendar.expiry(cap.window, times[oldest]))
 }
 

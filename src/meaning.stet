@@ -1,6 +1,6 @@
 // What it means to obey a cap. The claims in other modules are stated in these terms, and none of
 // this runs.
-import ./calendars { Calendar, period_of }
+import ./calendars { Calendar, expiry_of, period_of, start_of }
 import ./caps { Ad, Cap, Scope, Showing, Window }
 
 // Whether a showing at the second `then` still counts at the second `now`.
@@ -8,6 +8,18 @@ pub spec fn counts_at(calendar: Calendar, window: Window, then: Int, now: Int) -
   then <= now and match window {
     :sliding(length) => now - then < length
     :calendar(period) => period_of(calendar, period, then) == period_of(calendar, period, now)
+  }
+}
+
+// The code works with a window's ends instead, which come to the same thing.
+pub proof fn counts_within_window(calendar: Calendar, window: Window, then: Int, now: Int) {
+  claim counts_at(calendar, window, then, now) == (start_of(calendar, window, now) <= then <= now)
+  claim counts_at(calendar, window, then, now) == (then <= now < expiry_of(calendar, window, then))
+
+  if window is :calendar(period) {
+    calendars.period_is_a_stretch(calendar, period, now, then)
+    calendars.period_is_a_stretch(calendar, period, then, now)
+    calendars.period_is_a_stretch(calendar, period, now, now)
   }
 }
 

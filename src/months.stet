@@ -2,6 +2,8 @@
 // Gregorian calendar is continued in both directions.
 import time
 
+part proofs/months
+
 // From January 1 of the year 1 to that of 1970, where std's day numbers begin.
 pub const days_before_1970 = 719_162
 
@@ -45,5 +47,27 @@ pub fn containing(day: Day) -> Month {
   claim result == month_of(day)
 
   date = time.Date.from_day_number(day.floor_mod(days_in_400_years) - days_before_1970)
-  day.floor_div(days_in_400_years) * months_in_400_years + (date.year - 1) * 12 + date.month - 1
+  in_cycle = (date.year - 1) * 12 + date.month - 1
+  cycles = day.floor_div(days_in_400_years)
+  month = cycles * months_in_400_years + in_cycle
+  prove month == month_of(day) by {
+    time.date_round_trip_from_day(day.floor_mod(146_097) - 719_162)
+    date_is_in_its_month(date)
+    months_repeat(in_cycle, cycles)
+    months_repeat(in_cycle + 1, cycles)
+    month_has_begun(month, day)
+    month_has_begun(month + 1, day)
+  }
+
+  month
+}
+
+// The months that claims speak of are those of std's dates.
+pub proof fn months_are_those_of_dates(date: time.Date) {
+  spec month = (date.year - 1) * 12 + date.month - 1
+  claim month_of(time.epoch_day(date) + 719_162) == month
+
+  date_is_in_its_month(date)
+  month_has_begun(month, time.epoch_day(date) + 719_162)
+  month_has_begun(month + 1, time.epoch_day(date) + 719_162)
 }

@@ -9,6 +9,40 @@ spec fn between(history: [Showing], scope: Scope, ad: Ad, from: Int, to: Int) ->
 
 spec fn is_within(inner: Scope, outer: Scope) -> Bool { inner == outer or outer is :campaign }
 
+proof fn sliding_windows_add_up(calendar: Calendar, length: Length, from: Int, windows: Int) {
+  require windows >= 0
+  decreases windows
+  claim reach(calendar, :sliding(length), from, windows) == from + windows * length
+
+  if windows > 0 {
+    sliding_windows_add_up(calendar, length, from + length, windows - 1)
+  }
+}
+
+// Two days in one of `target`'s periods can be only so many of `source`'s apart.
+proof fn days_are_near(source: Period, target: Period, first: Int, last: Int) {
+  require period_with(target, first) == period_with(target, last)
+  claim period_with(source, last) < period_with(source, first) + periods_to_cover(source, target)
+
+  month = months.month_of(first)
+  months.months_are_in_order(month, month + 1)
+  months.months_are_in_order(month + 1, month + 2)
+  months.month_has_begun(month + 2, last)
+}
+
+proof fn periods_are_covered(calendar: Calendar, source: Period, target: Period) {
+  spec windows = periods_to_cover(source, target)
+  claim every now: Int {
+    now < reach(calendar, :calendar(source), start_of(calendar, :calendar(target), now), windows)
+  } by {
+    from = start_of(calendar, :calendar(target), now)
+    calendars.window_is_around(calendar, :calendar(target), now)
+    calendars.period_is_a_stretch(calendar, target, now, from)
+    days_are_near(source, target, day_of(calendar, from), day_of(calendar, now))
+    calendars.reach_passes_periods(calendar, source, from, windows, now)
+  }
+}
+
 proof fn widen_stretch(
   history: [Showing],
   scope: Scope,
@@ -25,6 +59,13 @@ proof fn widen_stretch(
 proof fn used_is_a_stretch(calendar: Calendar, history: [Showing], cap: Cap, ad: Ad, now: Int) {
   claim used(calendar, history, cap, ad, now)
     == between(history, cap.scope, ad, start_of(calendar, cap.window, now), now + 1)
+
+  prove every showing in history {
+    counts_at(calendar, cap.window, showing.time, now)
+      == (start_of(calendar, cap.window, now) <= showing.time <= now)
+  } by {
+    meaning.counts_within_window(calendar, cap.window, showing.time, now)
+  }
 }
 
 proof fn one_window_is_limited(
@@ -39,6 +80,9 @@ proof fn one_window_is_limited(
   claim between(history, scope, ad, from, expiry_of(calendar, cap.window, from)) <= cap.count
 
   end = expiry_of(calendar, cap.window, from)
+
+  calendars.window_is_around(calendar, cap.window, from)
+  meaning.counts_within_window(calendar, cap.window, from, end - 1)
 
   // `obeys` speaks of the seconds that fit in an Int, and no showing is anywhere near the others.
   if -(1 << 62) < end < 1 << 62 {
@@ -89,6 +133,7 @@ proof fn covered_cap_is_obeyed(
     every now: Int { used(calendar, history, target, ad, now) <= target.count }
   } by {
     from = start_of(calendar, target.window, now)
+    used_is_a_stretch(calendar, history, target, ad, now)
     windows_are_limited(calendar, history, source, target.scope, ad, from, windows)
   }
 }
@@ -156,6 +201,12 @@ proof fn extend_by_a_window(
       }
     }
   } by {
+    calendars.window_is_around(calendar, source.window, to)
+    if calendar.eras.is_empty() {
+      calendars.fixed_days_are_even(calendar, to)
+      calendars.fixed_days_are_even(calendar, to + shift.seconds)
+    }
+
     one_window_is_limited(calendar, history, source, scope, ad, to + shift.seconds)
   }
 }
@@ -177,6 +228,8 @@ proof fn limit_use(
     <= target.count
   require from + shift.seconds == start_of(calendar, target.window, now), now < to + shift.seconds
   claim used(calendar, history, target, ad, now) <= target.count
+
+  used_is_a_stretch(calendar, history, target, ad, now)
 }
 
 proof fn one_window_stands_for_all(calendar: Calendar, sources: [Cap], target: Cap, end: Int) {
@@ -225,6 +278,8 @@ proof fn one_week_stands_for_all(calendar: Calendar, sources: [Cap], target: Cap
     first = start_of(calendar, target.window, now)
     from = first.floor_mod(604_800)
     shift = Shift { seconds: first - from }
+    calendars.fixed_days_are_even(calendar, now)
+    calendars.fixed_days_are_even(calendar, from)
     prove is_harmless(calendar, sources, shift)
     prove at_most(calendar, sources, from, expiry_of(calendar, target.window, from), target.count)
     limit_use(

@@ -37,3 +37,29 @@ proof fn room_keeps_cap(calendar: Calendar, history: [Showing], cap: Cap, showin
     }
   }
 }
+
+// Showings stop counting in the order that they happened.
+proof fn oldest_decides(calendar: Calendar, window: Window, times: [Time], now: Int, oldest: Int) {
+  require is_in_order(times, now), 0 <= oldest < times.size
+  claim every second: Int {
+    if second >= now {
+      (times.count(time => counts_at(calendar, window, time, second)) >= times.size - oldest)
+        == (second < expiry_of(calendar, window, times[oldest]))
+    }
+  }
+
+  prove every second: Int {
+    if second >= now {
+      (times.count(time => counts_at(calendar, window, time, second)) >= times.size - oldest)
+        == (second < expiry_of(calendar, window, times[oldest]))
+    }
+  } by {
+    start = calendars.start_of(calendar, window, second)
+    meaning.counts_within_window(calendar, window, times[oldest], second)
+    prove every time in times { counts_at(calendar, window, time, second) == (start <= time) } by {
+      meaning.counts_within_window(calendar, window, time, second)
+    }
+
+    prove (times.count(time => start <= time) >= times.size - oldest) == (start <= times[oldest])
+  }
+}
