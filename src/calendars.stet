@@ -57,7 +57,11 @@ fn Calendar.minutes_in(self, era: Size) -> time.Offset {
 // What to add to a second in this era to get its reading.
 fn Calendar.lead_in(self, era: Size) -> Int { (@minutes_in(era) - @last_minutes) * 60 }
 
-pub fn Calendar.minutes_at(self, second: Int) -> time.Offset { @minutes_in(@era_at(second)) }
+pub fn Calendar.minutes_at(self, second: Int) -> time.Offset {
+  claim reading_of(self, second) == second + (result - @last_minutes) * 60
+
+  @minutes_in(@era_at(second))
+}
 
 pub fn Calendar.reading_at(self, second: Wide) -> Int {
   claim result == reading_of(self, second)

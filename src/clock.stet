@@ -1,6 +1,6 @@
 // Reads and writes times on the campaign's clock.
 import time
-import ./calendars { Calendar }
+import ./calendars { Calendar, reading_of }
 import ./caps { Second, Time, day_seconds }
 import ./months { days_before_1970, days_in_400_years }
 import ./zones
@@ -20,6 +20,10 @@ spec fn second_at(date: time.Date, of_day: time.TimeOfDay) -> Int {
     + of_day.hour * 3600
     + of_day.minute * 60
     + of_day.second
+}
+
+spec fn start_of_2000() -> Int {
+  (time.epoch_day(time.Date { year: 2000, month: 1, day: 1 }) + 719_162) * 86_400
 }
 
 // YYYY-MM-DDTHH:MM:SS, as std writes it.
@@ -115,8 +119,34 @@ fn has_offset(text: Str) -> Bool {
   rest.find_in_or_end(offset_start) < rest.size
 }
 
+// What a time means, if `parse` reads it as `given`.
+spec fn is_meant(listed: Listed, given: Time, is_offset_given: Bool, calendar: Calendar) -> Bool {
+  if calendar.zone_name is none { return listed == :at(given) }
+  reading = if is_offset_given { reading_of(calendar, given) } else { given }
+  if reading < start_of_2000() { return listed is :invalid }
+  if is_offset_given { return listed == :at(given) }
+  match listed {
+    :at(only) => every second: Int {
+      (reading_of(calendar, second) == reading) == (second == only)
+    }
+    :skipped => every second: Int { reading_of(calendar, second) != reading }
+    :twice => any first: Int {
+      any later: Int {
+        first < later
+          and reading_of(calendar, first) == reading
+          and reading_of(calendar, later) == reading
+      }
+    }
+    :invalid => every second: Time { reading_of(calendar, second) != reading }
+  }
+}
+
 // Finds the second that a listed time means.
 pub fn read(text: Str, calendar: Calendar) -> Listed {
+  spec parsed_as = parse(text, Offset { minutes: calendar.last_minutes })
+  claim if parsed_as is none { result is :invalid }
+  claim if parsed_as is some(given) { is_meant(result, given, has_offset(text), calendar) }
+
   parsed = parse(text, Offset { minutes: calendar.last_minutes }) else return :invalid
   if calendar.zone_name is none { return :at(parsed) }
 
@@ -135,6 +165,15 @@ pub fn read(text: Str, calendar: Calendar) -> Listed {
 
 // Writes what the clock shows at this second, with the offset that's in force then.
 pub fn write(second: Second, calendar: Calendar) -> Text {
+  claim every on: time.Date {
+    every at: time.TimeOfDay {
+      if at.ms == 0 and reading_of(calendar, second) == second_at(on, at) {
+        result
+          == written_as(on, at) + format_offset(Offset { minutes: calendar.minutes_at(second) })
+      }
+    }
+  }
+
   reading = Second.of(calendar.reading_at(second)) else panic("a zone's times are from 2000 on")
   format(reading, Offset { minutes: calendar.minutes_at(second) })
 }
@@ -161,6 +200,7 @@ pub proof fn full_time_is_read(
   require not suffix.has('.')
   claim parse(text, campaign)
     == Time.of(second_at(date, of_day) + (campaign.minutes - written.minutes) * 60)
+  claim has_offset(text) == not suffix.is_empty()
 
   day_text = time.date_text(date)
   clock_text = time.time_of_day_text(of_day)
@@ -170,4 +210,32 @@ pub proof fn full_time_is_read(
   prove text == day_text + "T" + rest
   prove text.cut('T').0 == day_text and text.cut('T').1 is some(after) and after == rest
   prove rest.find_in_or_end(offset_start) == 8
+}
+
+// Any printed time up to the year 9999, listed again on the same calendar, means the same second.
+pub proof fn printed_time_reads_back(second: Time, calendar: Calendar) {
+  spec reading = reading_of(calendar, second)
+
+  require 0 <= reading < 3_652_059 * 86_400
+  require calendar.zone_name is none or reading >= start_of_2000()
+
+  claim read(write(second, calendar), calendar) == :at(second)
+
+  date = time.date_of_epoch_day(reading / 86_400 - 719_162)
+  time.date_round_trip_from_day(reading / 86_400 - 719_162)
+  of_day = time.TimeOfDay {
+    hour: reading % 86_400 / 3600,
+    minute: reading % 3600 / 60,
+    second: reading % 60,
+    ms: 0,
+  }
+
+  prove reading == second_at(date, of_day)
+
+  offset = Offset { minutes: calendar.minutes_at(second) }
+  text = write(second, calendar)
+  offset_reads_back(offset)
+  full_time_is_read(text, date, of_day, format_offset(offset), offset, Offset {
+    minutes: calendar.last_minutes,
+  })
 }

@@ -28,3 +28,17 @@ proof fn time_of_day_is_read(of_day: time.TimeOfDay) {
   claim every byte in time.time_of_day_text(of_day) { byte is '0'..='9' | ':' }
   claim time.TimeOfDay.parse(time.time_of_day_text(of_day)) == of_day
 }
+
+proof fn offset_reads_back(offset: Offset) {
+  claim parse_offset(format_offset(offset)) == offset
+  claim not format_offset(offset).is_empty() and not format_offset(offset).has('.')
+
+  if offset != utc {
+    minutes = offset.minutes.abs()
+    distance = time.TimeOfDay { hour: minutes / 60, minute: minutes % 60, second: 0, ms: 0 }
+    text = format_offset(offset)
+    prove text.size == 6
+    prove text.bytes[1..] == zero_padded(minutes / 60, 2) + ":" + zero_padded(minutes % 60, 2)
+    prove time.TimeOfDay.parse(text.bytes[1..]) == distance
+  }
+}
