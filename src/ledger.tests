@@ -1,6 +1,7 @@
 import ./model { SmallCap, quarter_day }
 import ./standard
 import ./syntax
+import ./zone_model { calendar_of, second_at }
 
 const day = 86_400
 
@@ -102,4 +103,23 @@ test "the standard form gives the same verdicts and waits" (
   expect replay(calendars.utc, standard.simplify(calendars.utc, all_caps), showings).outcomes
       .map(outcome => outcome.wait?.until)
     == replay(calendars.utc, all_caps, showings).outcomes.map(outcome => outcome.wait?.until)
+}
+
+test "in a zone, the standard form gives the same verdicts and waits across a change" (
+  small_caps: List<SmallCap>,
+  gaps: List<(Gap, SmallAd)>,
+) {
+  // Each of these is the midnight before a short day, a long day or a skipped one.
+  (name, midnight) = each(
+    ("Europe/Moscow", "2010-03-28T00:00:00+03:00"),
+    ("Europe/Moscow", "2010-10-31T00:00:00+04:00"),
+    ("Pacific/Fakaofo", "2011-12-29T00:00:00-11:00"),
+  )
+  calendar = calendar_of(name)
+  shift = second_at(calendar, midnight) - 5 * day
+  showings = showings_after(gaps).map(showing => Showing { ..showing, time: showing.time + shift })
+  all_caps = small_caps.map(small => small.cap())
+  kept = standard.simplify(calendar, all_caps)
+  expect replay(calendar, kept, showings).outcomes.map(outcome => outcome.wait?.until)
+    == replay(calendar, all_caps, showings).outcomes.map(outcome => outcome.wait?.until)
 }

@@ -103,3 +103,47 @@ test "a zone whose offset hasn't changed loses what UTC does" (small_caps: List<
   written = small_caps.map(small => small.cap())
   expect simplify(calendar_of("Asia/Tokyo"), written) == simplify(calendars.utc, written)
 }
+
+// These windows are near the lengths of days, weeks and months.
+table Near   | text: Str {
+  hour       | "1h"
+  short_day  | "23h"
+  whole_day  | "24h"
+  long_day   | "25h"
+  seven_days | "7d"
+  february   | "28d"
+  january    | "31d"
+  two_months | "60d"
+  day        | "day"
+  week       | "week"
+  month      | "month"
+}
+
+type NearCount = Int where 1 <= it <= 40
+type NearCaps = List<(NearCount, Near, Bool)> where 1 <= it.size <= 8
+
+fn parsed(near_caps: NearCaps) -> List<Cap> {
+  near_caps.flat_map(
+    ((count, window, is_shared)) => syntax.parse(
+      "{count}/{window.text}@{if is_shared { "campaign" } else { "ad" }}"
+    )
+  )
+}
+
+test "what must go still goes, with months and in zones" (near_caps: NearCaps) {
+  calendar = calendar_of(each("Asia/Tokyo", "Europe/Moscow", "Pacific/Fakaofo"))
+  measured = Measured(calendar)
+  written = parsed(near_caps)
+  kept = simplify(calendar, written)
+  expect simplify(calendar, kept) == kept
+
+  // These are the caps among which nothing may stay that would go in UTC.
+  as_before = written.filter(
+    cap => cap.window is :sliding(_)
+      or (calendar.eras.is_empty() and cap.window is not :calendar(:month))
+  )
+  for cap in kept {
+    expect not written.any(other => other != cap and implication.implies(measured, other, cap))
+    if as_before.has(cap) { expect simplify(calendars.utc, as_before).has(cap) }
+  }
+}
