@@ -158,7 +158,10 @@ pub fn is_guaranteed(measured: Measured, sources: [Cap], target: Cap) -> Bool {
   if sources.is_empty() { return false }
   if sources.any(source => implies(measured, source, target)) { return true }
   if target.count > max_combined_count { return false }
-  relevant = sources.filter(source => covers(source.scope, target.scope))
+
+  // A larger count than the target's can't be reached before the target is broken.
+  relevant =
+    sources.filter(source => covers(source.scope, target.scope) and source.count <= target.count)
 
   // Where sliding caps are only just enough, the test below would advance by a second at a time.
   if sliding_caps_imply(measured, relevant, target) { return true }
