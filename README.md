@@ -48,17 +48,57 @@ optionally, an ad's name.
     video         2027-01-07T00:00:00Z  set by 3/day@campaign
     any other ad  2027-01-07T00:00:00Z  set by 3/day@campaign
 
-The campaign's clock is UTC, unless you pass an option such as `--utc-offset -05:00`. It has no
-daylight saving. A time that ends with `Z` or an offset is converted to that clock.
+**A line's second word is always a name,** even if it's `PM`, `Z` or `UTC`. So `2027-01-06T09:00 PM` is
+a showing at nine in the morning, of an ad called `PM`. Use the 24-hour clock, and join `Z` or an
+offset to its time.
 
 The exit code is 0 even if showings were refused. It's 1 for a bad cap or line, 2 for a wrong
 command line or an unreadable file, and 3 if the output couldn't be written.
 
+## Clocks and zones
+The campaign's clock is UTC, unless you choose another. All three commands take `--zone NAME`, with an
+IANA name such as `America/New_York`. `replay` can instead take a fixed offset, such as
+`--utc-offset -05:00`. A listed time that ends with `Z` or an offset is converted to that clock.
+
+In a zone:
+- A day begins when the clock first shows that date, so at 01:00 if midnight is skipped. Sliding
+  windows measure elapsed time, so `24h` and `1d` are always 86,400 seconds.
+- A listed time that the clock skips or shows twice needs an offset, as in `2027-11-07T01:30-04:00`.
+  Listed times are in the years 2000 to 9999.
+- Each time is printed with the offset in force at that second.
+
+**The zone rules are IANA's release 2026f, from 2026.** They're built into the program, so a later
+change of law isn't known until it's rebuilt with a Stet that has newer ones.
+
+**A standard form holds for the clock that it was made for.** One made without `--zone` holds for UTC
+and any fixed offset. So simplify the original string again for another zone, or for newer rules.
+
+    $ freqcap simplify 5/24h,5/day --zone Asia/Tokyo
+    5/24h
+    $ freqcap simplify 5/24h,5/day --zone America/New_York
+    5/24h,5/day
+
+## Which caps are removed
+A cap goes only if the rest guarantee it in months of every length and, in a zone, on every date from
+2000 on. These go:
+- A cap that one other guarantees alone, where each window is `month` or at most 31 days.
+- A cap that sliding caps guarantee together.
+- If the offset hasn't changed since 2000, or there's no zone, any cap that the rest guarantee, where
+  none of those involved is by the `month`.
+
+Other needless caps may stay, and so may any whose count is above 1,000.
+
 ## What's proved
-These hold for all caps and showings. src/meaning.stet defines the terms.
+These hold for all caps and showings, and for any list of clock changes that are two days or more
+apart. That a zone's list is taken correctly from IANA's rules is only tested. src/meaning.stet and
+src/spec/calendars.stet define the terms.
+
+**The calendar**
+- A day begins when the clock first shows that date or a later one. Weeks begin on Monday, and months
+  up to the year 9999 on the 1st. If the offset is fixed, every day has 24 hours.
 
 **Replaying**
-- The allowed showings never exceed any cap, in any window.
+- The allowed showings never exceed any cap, in any window, across clock changes too.
 - Each showing that was read is judged once, in order of time, and in the order listed within a
   second. It's refused only if a cap is full. Only the allowed showings before it count.
 - Each wait is exact. Every cap has room at that second, and the cap that's named is full at each
@@ -70,7 +110,8 @@ These hold for all caps and showings. src/meaning.stet defines the terms.
   all of those rows, are only tested.
 
 **Simplifying and explaining**
-- The standard form has only caps that were written, and allows exactly the same showings.
+- The standard form has only caps that were written, and allows exactly the same showings on the
+  calendar that it was made for.
 - It's sorted, has no repeats, and is the same however the caps were ordered or repeated.
 - Its text reads back as the same caps.
 - The reason that `explain` picks for removing a cap is true. A cap that it names is in the standard
@@ -78,25 +119,31 @@ These hold for all caps and showings. src/meaning.stet defines the terms.
 
 **Reading and printing**
 - Each piece between commas is read as one cap, and none is skipped. A cap in its standard spelling is
-  read with its count and scope. `day`, `week`, and up to a billion of `s`, `m`, `h` or `d` are read
-  as the windows that they name.
+  read with its count and scope. `day`, `week`, `month`, and up to a billion of `s`, `m`, `h` or `d`
+  are read as the windows that they name.
 - A line's name is its second word, byte for byte, or else `ad`. A line is skipped only if it has no
   words before its comment. It's refused just when it isn't UTF-8, or has a line break inside it, a
   time that can't be read, a name that begins with `+` or `-`, or a third word before its comment.
   Finding its words and line breaks, and collecting the lines, are only tested.
 - A time that has its seconds is read as that second on the campaign's clock, and times up to the
-  year 9999 are printed with the right date and time of day. Weeks begin on Monday. Reading and
-  writing the offset itself is only tested, on every offset.
+  year 9999 are printed with the right date and time of day. In a zone, a time before 2000 is refused,
+  and one without an offset is accepted just when the clock shows it once.
+- Any printed time up to the year 9999, listed again with the same zone, means the same second. That
+  an offset's text has the usual meaning is only tested, on every offset.
 - A command that succeeds prints just its report, for the caps as written and the clock that was
-  asked for. After a bad cap or line, nothing goes to standard output.
+  asked for. After a bad zone, cap or line, nothing goes to standard output.
 
 No index or sum goes out of range, apart from the count of input lines, which is checked as it runs.
+A zone's rules are checked as they're loaded, for whole minutes and for changes two days or more apart.
 
 ## What's only tested
 Besides what's named above:
 - That redundant caps are found. The tests compare small cases with a brute-force search, and pairs
   of caps with large counts too. A cap whose count is above 1,000 is only compared with the others
-  one at a time, so it may stay needlessly.
+  one at a time, so it may stay needlessly. In every zone, the lengths of days, weeks and months that
+  decide this are compared with a search of the years 2000 to 2129.
+- That every zone loads, with the offsets and days that Stet's zone library gives from 2000 to 2099 and
+  in 9999.
 - That simplifying a standard form changes nothing.
 - Other spellings of a cap, such as with spaces or leading zeros, and that bad caps and times are
   refused.
@@ -104,4 +151,4 @@ Besides what's named above:
 - That a replay's report grows no faster than its list.
 - The wording and layout of the reports, their totals, the command line and the exit codes. The whole
   output of `replay` is compared with a separate model's, src/replay_model.tests, on generated caps,
-  showings and offsets.
+  showings and offsets, and around ten real changes of clock.
