@@ -74,7 +74,6 @@ fn Calendar.first_reaching(self, reading: Wide) -> Int {
   claim result == second_reaching(self, reading)
 
   era = @eras.partition_point(each => each.until + (each.minutes - @last_minutes) * 60 <= reading)
-  prove era == era_reaching(self, reading)
   second = reading - @lead_in(era)
   if era == 0 { second } else { max(second, @eras[era - 1].until) }
 }
@@ -127,7 +126,6 @@ fn days_around(period: Period, day: Day) -> (Int, Int) {
   claim result.1 == first_day_in(period, period_with(period, day) + 1)
   claim day - 31 < result.0 <= day < result.1 <= day + 31
 
-  proof months.months_are_in_order(month_of(day), month_of(day) + 1)
   match period {
     :day => (day, day + 1)
     :week => (day - day.floor_mod(7), day - day.floor_mod(7) + 7)
@@ -144,7 +142,6 @@ type Near = Int where -1 <= it <= 1 << 60
 pub fn Calendar.expiry(self, window: Window, then: Near) -> Int {
   claim result == expiry_of(self, window, then) and then < result <= then + max_length
 
-  proof window_is_around(self, window, then)
   match window {
     :sliding(length) => then + length
     :calendar(period) => @first_reaching(days_around(period, @day_at(then)).1 * day_seconds)
@@ -155,7 +152,6 @@ pub fn Calendar.expiry(self, window: Window, then: Near) -> Int {
 pub fn Calendar.start(self, window: Window, now: Near) -> Int {
   claim result == start_of(self, window, now) and now - max_length < result <= now
 
-  proof window_is_around(self, window, now)
   match window {
     :sliding(length) => now - length + 1
     :calendar(period) => @first_reaching(days_around(period, @day_at(now)).0 * day_seconds)

@@ -222,7 +222,6 @@ pub proof fn printed_time_reads_back(second: Time, calendar: Calendar) {
   claim read(write(second, calendar), calendar) == :at(second)
 
   date = time.date_of_epoch_day(reading / 86_400 - 719_162)
-  time.date_round_trip_from_day(reading / 86_400 - 719_162)
   of_day = time.TimeOfDay {
     hour: reading % 86_400 / 3600,
     minute: reading % 3600 / 60,

@@ -1,10 +1,9 @@
 // Decides whether some caps guarantee another.
-import ./calendars { Calendar, day_of, expiry_of, period_with, reach, start_of }
+import ./calendars { Calendar, expiry_of, reach, start_of }
 import ./caps {
   Ad, Cap, Count, Length, Period, Scope, Second, Showing, Window, max_length, week_seconds,
 }
 import ./lengths { Measured }
-import ./months
 import ./meaning { counts_at, guarantee, is_in_scope, obeys, obeys_all, used }
 
 part proofs/implication
@@ -84,7 +83,7 @@ fn earliest_excess(calendar: Calendar, sources: [Cap], start: Int, count: Count)
 
   var times = List<Int>()
   for shown in 0..count + 1 {
-    invariant times.size == shown
+    // No schedule fits more than `i` showings in before this one's showing number `i`.
     invariant every i in 0..shown { at_most(calendar, sources, start, times[i], i) }
 
     // Each showing waits for at most one more window, so nothing overflows.

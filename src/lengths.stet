@@ -40,7 +40,7 @@ fn measure(calendar: Calendar, period: Period) -> Spread {
   // Only a period that a change of offset touches can have an unusual length.
   var longest: Length = period.length, loss: Size = 0, short_starts = List<Start>()
   for at, era in calendar.eras {
-    invariant longest >= period.length
+    // The periods on both sides of each change so far have been measured.
     invariant every done in calendar.eras[..at] {
       is_noted(calendar, period, done.until - 1, longest, loss, short_starts)
         and is_noted(calendar, period, done.until, longest, loss, short_starts)
@@ -49,7 +49,6 @@ fn measure(calendar: Calendar, period: Period) -> Spread {
     for second in [era.until - 1, era.until] {
       start = calendar.start(:calendar(period), second)
       length = calendar.expiry(:calendar(period), second) - start
-      proof calendars.window_is_around(calendar, :calendar(period), second)
       longest = max(longest, length)
       if length < period.shortest {
         loss = max(loss, period.shortest - length)
@@ -98,9 +97,7 @@ fn Measured.spread(self, period: Period) -> Spread {
 pub fn Measured.longest(self, window: Window) -> Length {
   claim every now: Int { now - start_of(@calendar, window, now) < result }
 
-  prove every now: Int { now < expiry_of(@calendar, window, now) } by {
-    calendars.window_is_around(@calendar, window, now)
-  }
+  prove every now: Int { now < expiry_of(@calendar, window, now) }
 
   match window {
     :sliding(length) => length

@@ -19,7 +19,6 @@ pub proof fn counts_within_window(calendar: Calendar, window: Window, then: Int,
   if window is :calendar(period) {
     calendars.period_is_a_stretch(calendar, period, now, then)
     calendars.period_is_a_stretch(calendar, period, then, now)
-    calendars.period_is_a_stretch(calendar, period, now, now)
   }
 }
 

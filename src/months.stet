@@ -51,12 +51,10 @@ pub fn containing(day: Day) -> Month {
   cycles = day.floor_div(days_in_400_years)
   month = cycles * months_in_400_years + in_cycle
   prove month == month_of(day) by {
-    time.date_round_trip_from_day(day.floor_mod(146_097) - 719_162)
     date_is_in_its_month(date)
     months_repeat(in_cycle, cycles)
     months_repeat(in_cycle + 1, cycles)
     month_has_begun(month, day)
-    month_has_begun(month + 1, day)
   }
 
   month
@@ -68,6 +66,4 @@ pub proof fn months_are_those_of_dates(date: time.Date) {
   claim month_of(time.epoch_day(date) + 719_162) == month
 
   date_is_in_its_month(date)
-  month_has_begun(month, time.epoch_day(date) + 719_162)
-  month_has_begun(month + 1, time.epoch_day(date) + 719_162)
 }

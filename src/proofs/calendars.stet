@@ -1,20 +1,11 @@
 // The lemmas behind src/calendars.stet.
 part of calendars
 
-proof fn era_is_unique(calendar: Calendar, second: Int, era: Int) {
-  require 0 <= era <= calendar.eras.size
-  require if era > 0 { calendar.eras[era - 1].until <= second }
-  require if era < calendar.eras.size { second < calendar.eras[era].until }
-  claim era_of(calendar, second) == era
-}
-
 proof fn first_second_is_first(calendar: Calendar, reading: Int, second: Int) {
   spec first = second_reaching(calendar, reading)
   claim reading_of(calendar, first) >= reading
   claim if second < first { reading_of(calendar, second) < reading }
   claim reading - 2 * 86_400 < first < reading + 2 * 86_400
-
-  era_is_unique(calendar, first, era_reaching(calendar, reading))
 }
 
 proof fn day_has_begun(calendar: Calendar, day: Int, second: Int) {
@@ -26,7 +17,6 @@ proof fn period_has_begun(calendar: Calendar, period: Period, number: Int, secon
     == (number <= period_of(calendar, period, second))
 
   day_has_begun(calendar, first_day_in(period, number), second)
-  months.month_has_begun(number, day_of(calendar, second))
 }
 
 // A period is the stretch of time from its start to its expiry.
@@ -52,8 +42,6 @@ pub proof fn window_is_around(calendar: Calendar, window: Window, at: Int) {
     number = period_of(calendar, period, at)
     period_is_a_stretch(calendar, period, at, at)
     months.months_are_in_order(number, number + 1)
-    first_second_is_first(calendar, first_day_in(period, number) * 86_400, at)
-    first_second_is_first(calendar, first_day_in(period, number + 1) * 86_400, at)
   }
 }
 
@@ -63,7 +51,6 @@ pub proof fn next_period_follows(calendar: Calendar, period: Period, at: Int) {
 
   window_is_around(calendar, :calendar(period), at)
   window_is_around(calendar, :calendar(period), next)
-  period_is_a_stretch(calendar, period, at, next)
   period_is_a_stretch(calendar, period, at, next - 1)
   period_is_a_stretch(calendar, period, next, next - 1)
 }
@@ -78,14 +65,7 @@ pub proof fn untouched_period_is_usual(calendar: Calendar, period: Period, at: I
   claim period.shortest <= expiry - start <= period.length
 
   number = period_of(calendar, period, at)
-  window_is_around(calendar, :calendar(period), at)
   months.months_are_in_order(number, number + 1)
-  era = era_of(calendar, start)
-  era_is_unique(calendar, start - 1, era)
-  era_is_unique(calendar, expiry - 1, era)
-  era_is_unique(calendar, expiry, era)
-  first_second_is_first(calendar, first_day_in(period, number) * 86_400, start - 1)
-  first_second_is_first(calendar, first_day_in(period, number + 1) * 86_400, expiry - 1)
 }
 
 // Each window ends in a later period than the one before.

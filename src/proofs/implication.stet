@@ -19,17 +19,6 @@ proof fn sliding_windows_add_up(calendar: Calendar, length: Length, from: Int, w
   }
 }
 
-// Two days in one of `target`'s periods can be only so many of `source`'s apart.
-proof fn days_are_near(source: Period, target: Period, first: Int, last: Int) {
-  require period_with(target, first) == period_with(target, last)
-  claim period_with(source, last) < period_with(source, first) + periods_to_cover(source, target)
-
-  month = months.month_of(first)
-  months.months_are_in_order(month, month + 1)
-  months.months_are_in_order(month + 1, month + 2)
-  months.month_has_begun(month + 2, last)
-}
-
 proof fn periods_are_covered(calendar: Calendar, source: Period, target: Period) {
   spec windows = periods_to_cover(source, target)
   claim every now: Int {
@@ -38,7 +27,6 @@ proof fn periods_are_covered(calendar: Calendar, source: Period, target: Period)
     from = start_of(calendar, :calendar(target), now)
     calendars.window_is_around(calendar, :calendar(target), now)
     calendars.period_is_a_stretch(calendar, target, now, from)
-    days_are_near(source, target, day_of(calendar, from), day_of(calendar, now))
     calendars.reach_passes_periods(calendar, source, from, windows, now)
   }
 }
@@ -201,12 +189,6 @@ proof fn extend_by_a_window(
       }
     }
   } by {
-    calendars.window_is_around(calendar, source.window, to)
-    if calendar.eras.is_empty() {
-      calendars.fixed_days_are_even(calendar, to)
-      calendars.fixed_days_are_even(calendar, to + shift.seconds)
-    }
-
     one_window_is_limited(calendar, history, source, scope, ad, to + shift.seconds)
   }
 }
@@ -251,7 +233,6 @@ proof fn one_window_stands_for_all(calendar: Calendar, sources: [Cap], target: C
     }
   } by {
     shift = Shift { seconds: start_of(calendar, target.window, now) }
-    prove is_harmless(calendar, sources, shift)
     limit_use(calendar, history, sources, target, ad, now, 0, end, shift)
   }
 }
@@ -278,10 +259,6 @@ proof fn one_week_stands_for_all(calendar: Calendar, sources: [Cap], target: Cap
     first = start_of(calendar, target.window, now)
     from = first.floor_mod(604_800)
     shift = Shift { seconds: first - from }
-    calendars.fixed_days_are_even(calendar, now)
-    calendars.fixed_days_are_even(calendar, from)
-    prove is_harmless(calendar, sources, shift)
-    prove at_most(calendar, sources, from, expiry_of(calendar, target.window, from), target.count)
     limit_use(
       calendar,
       history,

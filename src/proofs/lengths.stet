@@ -73,7 +73,6 @@ proof fn windows_last_a_second(calendar: Calendar, window: Window, from: Int, wi
   decreases windows
   claim from + windows <= reach(calendar, window, from, windows)
 
-  calendars.window_is_around(calendar, window, from)
   if windows > 0 {
     windows_last_a_second(calendar, window, expiry_of(calendar, window, from), windows - 1)
   }

@@ -18,12 +18,6 @@ pub proof fn months_are_in_order(early: Int, late: Int) {
 
 pub proof fn month_has_begun(month: Int, day: Int) {
   claim (first_day_of(month) <= day) == (month <= month_of(day))
-
-  if month <= month_of(day) {
-    months_are_in_order(month, month_of(day))
-  } else {
-    months_are_in_order(month_of(day) + 1, month)
-  }
 }
 
 proof fn months_repeat(month: Int, cycles: Int) {
