@@ -1,20 +1,30 @@
 # Notes
 
 ## Open questions about the spec
-None.
+**What should `--as-of` answer if an allowed showing is listed after TIME?** The ticket doesn't say.
+For now that TIME is refused, with 2, since an answer can break rule 1 or rule 4:
+- Under `1/1h`, with 09:00 allowed, "at once" as of 08:30 offers two showings in an hour. But 10:00
+  isn't exact, since no cap is full at 08:30, and a line added there would be allowed.
+- Under `1/1h,2/day`, with 09:00 and 10:00 allowed, the first room after 09:30 is at midnight, but
+  neither cap is full all the way until then.
+
+This also refuses a TIME in a gap that's wide enough for one more showing. To answer for any TIME, the
+owner has to say whether the later showings count against an earlier one, and which cap to name.
 
 ## Rules that must always hold
 1. A viewer never sees an ad more often than any cap allows, on the campaign's calendar.
 2. A showing is refused only if a cap is full.
 3. Refused showings never count toward a limit.
 4. The next permitted time is exact: a showing would be allowed at that second and at none before
-   it, and the cap that's named is full until then. That holds across clock changes too.
+   it, from the report's "as of" time on, and the cap that's named is full until then. That holds
+   across clock changes too.
 5. A cap is removed only when the remaining caps guarantee it, in months of every length and, with a
    zone, on every date there from 2000 on. So a string and its standard form for a zone allow exactly
    the same showings in that zone.
 6. The standard form reads back as the same caps, and doesn't depend on how they were ordered or
    spelled.
 7. Any printed time up to the year 9999, listed again with the same zone, means the same second.
+8. `--as-of` never changes a showing's verdict or the totals, and no next showing is before its time.
 
 ## Other rules
 - Spaces around a cap's count, window and scope are ignored. Letters are lower case, so that `1M`
@@ -48,8 +58,11 @@ None.
 - One bad line stops the replay before anything is printed.
 - The list needn't be sorted. Showings in the same second are tried in the order listed, and any
   number of them may be allowed.
-- The next showing is worked out from the latest listed time, even if that showing was refused. If
-  no cap is full then, the answer is that same second, and no cap is named.
+- Without `--as-of`, the next showing is worked out from the latest listed time, even if that showing
+  was refused. If no cap is full then, the answer is that same second, and no cap is named.
+- `--as-of` may be before showings that were refused, or in the same second as the last allowed one,
+  which then counts.
+- An `--as-of` that can't be read exits with 2 before the caps are read, even if the list is empty.
 - When `explain` says that one cap guarantees another, it names the first in the standard form that's
   enough by itself. In a zone or with `month`, it may miss one for a window longer than 31 days.
 - `replay` uses the caps as written, redundant or not. If several set the same time, it names the
