@@ -149,11 +149,17 @@ fn Times.wait(
   longest
 }
 
-// Returns how long this ad has to wait after the latest showing that was tried.
-pub fn Ledger.next(self, ad: Ad) -> Wait? {
-  claim is_exact(@calendar, result, allowed(@outcomes), @caps, ad, @now)
+// Nothing was allowed after this second, so one more showing from then on would be the last.
+pub spec fn is_settled(ledger: Ledger, second: Int) -> Bool {
+  every showing in allowed(ledger.outcomes) { showing.time <= second }
+}
 
-  @times.wait(@calendar, @caps, ad, @now, proof_only(allowed(@outcomes)))
+// Returns how long this ad has to wait from the second `as_of`.
+pub fn Ledger.next(self, ad: Ad, as_of: Time) -> Wait? {
+  proved require is_settled(self, as_of)
+  claim is_exact(@calendar, result, allowed(@outcomes), @caps, ad, as_of)
+
+  @times.wait(@calendar, @caps, ad, as_of, proof_only(allowed(@outcomes)))
 }
 
 fn Ledger.attempt(edit self, showing: Showing) {

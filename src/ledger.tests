@@ -43,8 +43,8 @@ test "the cap that reopens last is named, or the first of several" {
 
 test "ads share only the campaign's caps" {
   ledger = tried("1/1h,3/1m@campaign", [(0, "a"), (5, "b"), (9, "c")])
-  expect describe(ledger.next(Ad { name: "b" })) == "1/1h until 3605"
-  expect describe(ledger.next(Ad { name: "new" })) == "3/1m@campaign until 60"
+  expect describe(ledger.next(Ad { name: "b" }, 9)) == "1/1h until 3605"
+  expect describe(ledger.next(Ad { name: "new" }, 9)) == "3/1m@campaign until 60"
 }
 
 test "showings are sorted by time, and ties stay in order" {
@@ -53,7 +53,20 @@ test "showings are sorted by time, and ties stay in order" {
     == [("m", true), ("z", true), ("a", false)]
 }
 
-test "with no showings, there's no wait" { expect tried("1/1h", []).next(Ad { name: "a" }) is none }
+test "with no showings, there's no wait" {
+  expect tried("1/1h", []).next(Ad { name: "a" }, 0) is none
+}
+
+test "a wait is the same from any second before it ends, and then there's none" {
+  ledger = tried("1/1m,2/1h", [(0, "a"), (60, "a"), (5000, "b")])
+  expect describe(ledger.next(Ad { name: "b" }, each(5000, 5059))) == "1/1m until 5060"
+  expect ledger.next(Ad { name: "b" }, each(5060, 9 * day)) is none
+}
+
+test "a wait can be asked for before a refused showing, which doesn't count" {
+  ledger = tried("1/1h", [(0, "a"), (3000, "a")])
+  expect describe(ledger.next(Ad { name: "a" }, each(0, 2999))) == "1/1h until 3600"
+}
 
 // Generated showings fall on or beside the seconds at which windows end.
 type Gap = none_at_all | second | almost_a_quarter_day | quarter_day | day

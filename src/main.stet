@@ -103,7 +103,8 @@ fn run(command: Command) {
       :replay(text, options) => any read_showings(asked, used) returned showings {
         asked == options
           and used == chosen_calendar(command)
-          and io.printed() == timeline.report(ledger.replay(used, syntax.parse(text), showings))
+          and io.printed()
+            == timeline.report(ledger.replay(used, syntax.parse(text), showings), none)
       }
     }
   }
@@ -117,8 +118,10 @@ fn run(command: Command) {
   output = match command {
     :explain(text, _) => explain.report(calendar, read_caps(text))
     :simplify(text, _) => "{syntax.format(standard.simplify(calendar, read_caps(text)))}\n"
-    :replay(text, options) =>
-      timeline.report(ledger.replay(calendar, read_caps(text), read_showings(options, calendar)))
+    :replay(text, options) => timeline.report(
+      ledger.replay(calendar, read_caps(text), read_showings(options, calendar)),
+      none,
+    )
   }
 
   io.with_stdout(add => add(output)) catch e {

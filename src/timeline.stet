@@ -1,7 +1,7 @@
 // Writes out a replay: each showing's verdict, and then when each ad could be shown next.
 import unicode
 import ./calendars { Calendar }
-import ./caps { Ad, Second }
+import ./caps { Ad, Second, Time }
 import ./clock
 import ./ledger { Ledger, Outcome }
 import ./meaning { has_room }
@@ -54,28 +54,31 @@ fn verdict_row(outcome: Outcome, calendar: Calendar) -> Row {
   (clock.write(outcome.showing.time, calendar), printed_name(outcome.showing.ad), verdict)
 }
 
-// The first second, from the latest listed time on, at which this ad would be allowed.
-spec fn is_earliest(second: Int, replayed: Ledger, ad: Ad) -> Bool {
+// The first second, from `as_of` on, at which this ad would be allowed.
+spec fn is_earliest(second: Int, replayed: Ledger, ad: Ad, as_of: Time) -> Bool {
   history = ledger.allowed(replayed.outcomes)
-  second >= replayed.now
+  second >= as_of
     and has_room(replayed.calendar, history, replayed.caps, ad, second)
-    and every earlier in replayed.now..second {
+    and every earlier in as_of..second {
       not has_room(replayed.calendar, history, replayed.caps, ad, earlier)
     }
 }
 
-fn next_row(replayed: Ledger, ad: Ad) -> Row {
+fn next_row(replayed: Ledger, ad: Ad, as_of: Time) -> Row {
+  proved require ledger.is_settled(replayed, as_of)
   claim result.0 == printed_name(ad)
   claim if is_plain(ad) { result.0 == ad.name }
   claim any second: Second {
-    is_earliest(second, replayed, ad) and result.1 == clock.write(second, replayed.calendar)
+    is_earliest(second, replayed, ad, as_of) and result.1 == clock.write(second, replayed.calendar)
   }
 
-  claim if replayed.next(ad) is some(wait) { result.2 == "set by {syntax.format_cap(wait.cap)}" }
+  claim if replayed.next(ad, as_of) is some(wait) {
+    result.2 == "set by {syntax.format_cap(wait.cap)}"
+  }
 
   name = printed_name(ad)
-  wait = replayed.next(ad)
-    else return (name, clock.write(replayed.now, replayed.calendar), "at once, as no cap is full")
+  wait = replayed.next(ad, as_of)
+    else return (name, clock.write(as_of, replayed.calendar), "at once, as no cap is full")
   (name, clock.write(wait.until, replayed.calendar), "set by {syntax.format_cap(wait.cap)}")
 }
 
@@ -105,7 +108,10 @@ fn format_rows(rows: [Row]) -> Text {
   text
 }
 
-pub fn report(replayed: Ledger) -> Text {
+// The next showings are as of the `chosen` time, or else the latest listed one.
+pub fn report(replayed: Ledger, chosen: Time?) -> Text {
+  proved require if chosen is some(time) { ledger.is_settled(replayed, time) }
+
   outcomes = replayed.outcomes
   if outcomes.is_empty() {
     return "No showings are listed, so the first may happen at any time.\n"
@@ -117,9 +123,10 @@ pub fn report(replayed: Ledger) -> Text {
   // A listed ad's name is one word, so this one has never been shown.
   ads.add(Ad { name: "any other ad" })
 
+  as_of = chosen else replayed.now
   allowed = outcomes.count(outcome => outcome.wait is none)
   var output = format_rows(outcomes.map(outcome => verdict_row(outcome, replayed.calendar)))
   output += "\n{allowed} allowed, {outcomes.size - allowed} refused\n"
-  output += "\nEarliest next showing, as of {clock.write(replayed.now, replayed.calendar)}:\n"
-  output + format_rows(ads.map(ad => next_row(replayed, ad)))
+  output += "\nEarliest next showing, as of {clock.write(as_of, replayed.calendar)}:\n"
+  output + format_rows(ads.map(ad => next_row(replayed, ad, as_of)))
 }

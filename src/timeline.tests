@@ -3,7 +3,18 @@ import ./caps { Showing }
 
 fn report_on(names: [Text]) -> Text {
   showings = names.map(name => Showing { time: 0, ad: Ad { name } })
-  report(ledger.replay(calendars.utc, syntax.parse("1/1h"), showings))
+  report(ledger.replay(calendars.utc, syntax.parse("1/1h"), showings), none)
+}
+
+test "the next showings are as of the chosen time" {
+  replayed =
+    ledger.replay(calendars.utc, syntax.parse("1/1h"), [Showing { time: 0, ad: Ad { name: "a" } }])
+  expected = """
+    Earliest next showing, as of 0001-01-01T00:10:00Z:
+    a             0001-01-01T01:00:00Z  set by 1/1h
+    any other ad  0001-01-01T00:10:00Z  at once, as no cap is full
+    """
+  expect report(replayed, 600).ends_with("\n1 allowed, 0 refused\n\n{expected}\n")
 }
 
 test "a visible name is printed as it is, in any script" {
