@@ -1,7 +1,7 @@
 // Reads a list of showings, which has a line such as "2027-01-06T09:30 banner" for each.
 import unicode
 import ./calendars { Calendar }
-import ./caps { Ad, Showing }
+import ./caps { Ad, Showing, Time }
 import ./clock
 
 pub table Problem | message: Str {
@@ -52,6 +52,22 @@ fn words_before_comment(text: Str) -> List<Str> {
 // LF, VT, FF, CR, NEL, and the line and paragraph separators.
 fn is_line_break(char: Char) -> Bool { char is '\n'..='\r' | '\u{85}' | '\u{2028}' | '\u{2029}' }
 
+pub fn parse_time(text: Str, calendar: Calendar) -> Time {
+  claim succeeds == (clock.read(text, calendar) is :at(_))
+  claim if succeeds { clock.read(text, calendar) == :at(result) }
+
+  match clock.read(text, calendar) {
+    :at(second) => second
+    :invalid => fail if calendar.zone_name is none {
+      Problem.bad_time
+    } else {
+      Problem.bad_zone_time
+    }
+    :skipped => fail Problem.skipped_time
+    :twice => fail Problem.repeated_time
+  }
+}
+
 // Returns none for a line that's blank or only a comment.
 pub fn parse_line(line: [u8], calendar: Calendar) -> Showing? {
   // The first word is the time and the second is the name, with not a byte of it changed.
@@ -73,18 +89,7 @@ pub fn parse_line(line: [u8], calendar: Calendar) -> Showing? {
   if unicode.trim(text).chars.any(char => is_line_break(char)) { fail Problem.stray_break }
 
   words = words_before_comment(text)
-  first = try words.first()
-  time = match clock.read(first, calendar) {
-    :at(second) => second
-    :invalid => fail if calendar.zone_name is none {
-      Problem.bad_time
-    } else {
-      Problem.bad_zone_time
-    }
-    :skipped => fail Problem.skipped_time
-    :twice => fail Problem.repeated_time
-  }
-
+  time = parse_time(try words.first(), calendar)
   name = words.get(1) else "ad"
   if name.starts_with("+") or name.starts_with("-") { fail Problem.loose_offset }
   if words.size > 2 { fail Problem.extra_words }
