@@ -154,6 +154,14 @@ pub spec fn is_settled(ledger: Ledger, second: Int) -> Bool {
   every showing in allowed(ledger.outcomes) { showing.time <= second }
 }
 
+// Returns the time of the last allowed showing, if that's after this second.
+pub fn Ledger.allowed_after(self, second: Time) -> Time? {
+  claim (result is none) == is_settled(self, second)
+
+  last = try @times.campaign.last()
+  if last > second { last } else { none }
+}
+
 // Returns how long this ad has to wait from the second `as_of`.
 pub fn Ledger.next(self, ad: Ad, as_of: Time) -> Wait? {
   proved require is_settled(self, as_of)

@@ -4,7 +4,7 @@ import cli
 import io
 import system
 import ./calendars { Calendar }
-import ./caps { Cap, Showing }
+import ./caps { Cap, Showing, Time }
 import ./clock
 import ./explain
 import ./ledger
@@ -31,13 +31,17 @@ data Replay {
   file: cli.FileOrDash?,      // lines such as "2027-01-06T09:30 banner" (default: standard input)
   zone: Text?,                // the time zone whose calendar counts, such as America/New_York
   utc_offset: clock.Offset?,  // the clock whose midnight counts, such as +02:00 (default: Z)
+  as_of: Text?,               // when to look for the next showing from (default: the latest listed)
 } where zone is none or utc_offset is none, "--zone and --utc-offset can't be used together"
 
 Command is cli.Cli
 Place is cli.Cli { zone as "--zone NAME" }
 
 Replay is cli.Cli {
-  file as "FILE", zone as "--zone NAME", utc_offset as "--utc-offset OFFSET"
+  file as "FILE",
+  zone as "--zone NAME",
+  utc_offset as "--utc-offset OFFSET",
+  as_of as "--as-of TIME"
 }
 
 data Failure { exit_code: u8, message: Text }
@@ -92,6 +96,32 @@ fn read_showings(options: Replay, calendar: Calendar) -> List<Showing> {
   showings
 }
 
+fn bad_as_of(written: Str, reason: Str) -> Failure {
+  Failure { exit_code: 2, message: "--as-of \"{written}\": {reason}" }
+}
+
+fn read_as_of(options: Replay, calendar: Calendar) -> Time? {
+  written = try options.as_of
+  listing.parse_time(written, calendar) catch e { fail bad_as_of(written, e.message) }
+}
+
+fn replay_report(text: Str, options: Replay, calendar: Calendar) -> Text {
+  as_of = read_as_of(options, calendar)
+  replayed = ledger.replay(calendar, read_caps(text), read_showings(options, calendar))
+
+  // One more showing before an allowed one could break a cap that isn't full yet. See NOTES.md.
+  if options.as_of is some(written)
+      and as_of is some(time)
+      and replayed.allowed_after(time) is some(last) {
+    fail bad_as_of(
+      written,
+      "it can't be before the last allowed showing, at {clock.write(last, calendar)}",
+    )
+  }
+
+  timeline.report(replayed, as_of)
+}
+
 fn run(command: Command) {
   // Each command works on the caps just as they were written, and prints nothing but its report.
   claim if succeeds {
@@ -103,8 +133,10 @@ fn run(command: Command) {
       :replay(text, options) => any read_showings(asked, used) returned showings {
         asked == options
           and used == chosen_calendar(command)
-          and io.printed()
-            == timeline.report(ledger.replay(used, syntax.parse(text), showings), none)
+          and io.printed() == timeline.report(
+            ledger.replay(used, syntax.parse(text), showings),
+            read_as_of(options, used),
+          )
       }
     }
   }
@@ -118,10 +150,7 @@ fn run(command: Command) {
   output = match command {
     :explain(text, _) => explain.report(calendar, read_caps(text))
     :simplify(text, _) => "{syntax.format(standard.simplify(calendar, read_caps(text)))}\n"
-    :replay(text, options) => timeline.report(
-      ledger.replay(calendar, read_caps(text), read_showings(options, calendar)),
-      none,
-    )
+    :replay(text, options) => replay_report(text, options, calendar)
   }
 
   io.with_stdout(add => add(output)) catch e {
