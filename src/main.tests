@@ -1,5 +1,6 @@
 // These tests run the real main on a simulated machine.
 import time
+import zone { Zone }
 import server/scenarios { CommandResult, run_command, write_file }
 import ./replay_model { Offset }
 import ./zone_model
@@ -202,29 +203,56 @@ table Saturday    | date: Str {
   before_2001     | "2000-12-30"
 }
 
-test "replay prints just what the model does" (
+// Runs replay on these lines, both without --as-of and with it. `place` gives a line's second in
+// UTC, and how that's written.
+fn compare_with_model(
   model_caps: ModelCaps,
   lines: Lines,
-  saturday: Saturday,
-  campaign: Offset,
-) with scenarios {
-  date = time.Date.parse(saturday.date) else panic("{saturday.date} isn't a date")
-  midnight = date.start_of_day().seconds() - campaign.minutes * 60
+  as_of: Line,
+  clock_option: Str,
+  rules: Zone,
+  place: fn(Line) -> (Int, Text),
+) {
   var input = "", listed = List<replay_model.Showing>()
   for line in lines {
-    utc = midnight + line.quarter * 6 * 3600 + line.nudge
-    suffix = if line.offset is some(offset) { offset.suffix } else { "" }
-    input += "{replay_model.local_text(utc, (line.offset else campaign).rules())}{suffix} {line.name.text}\n"
+    (utc, written) = place(line)
+    input += "{written} {line.name.text}\n"
     listed.push(replay_model.Showing {
       utc,
       name: if line.name is :unnamed { "ad" } else { line.name.text },
     })
   }
 
-  written = model_caps.map(cap => cap.written()).join(",")
+  command = "replay {model_caps.map(cap => cap.written()).join(",")} {clock_option}"
+  (chosen, chosen_text) = place(as_of)
   with_tool(() => {
-    expect run_command("replay {written} --utc-offset {campaign.suffix}", input: input)
-      == CommandResult { stdout: replay_model.output(model_caps, listed, campaign.rules()) }
+    stdout = replay_model.output(model_caps, listed, rules, none) else panic("no time was chosen")
+    expect run_command(command, input: input) == CommandResult { stdout }
+
+    ran = run_command("{command} --as-of {chosen_text}", input: input)
+    if replay_model.output(model_caps, listed, rules, chosen) is some(expected) {
+      expect ran == CommandResult { stdout: expected }
+    } else {
+      expect ran.exit_code == 2 and ran.stdout == ""
+      expect ran.stderr.starts_with("freqcap: --as-of \"{chosen_text}\": it can't be before")
+    }
+  })
+}
+
+test "replay prints just what the model does" (
+  model_caps: ModelCaps,
+  lines: Lines,
+  as_of: Line,
+  saturday: Saturday,
+  campaign: Offset,
+) with scenarios {
+  date = time.Date.parse(saturday.date) else panic("{saturday.date} isn't a date")
+  midnight = date.start_of_day().seconds() - campaign.minutes * 60
+  option = "--utc-offset {campaign.suffix}"
+  compare_with_model(model_caps, lines, as_of, option, campaign.rules(), line => {
+    utc = midnight + line.quarter * 6 * 3600 + line.nudge
+    suffix = if line.offset is some(offset) { offset.suffix } else { "" }
+    (utc, replay_model.local_text(utc, (line.offset else campaign).rules()) + suffix)
   })
 }
 
@@ -241,39 +269,26 @@ table Change           | zone: Str             | moment: Str {
   over_a_date          | "Pacific/Apia"        | "2011-12-30T10:00:00Z"
 }
 
-test "in a zone, replay prints just what the model does" (model_caps: ModelCaps, lines: Lines)
-    with scenarios {
+test "in a zone, replay prints just what the model does" (
+  model_caps: ModelCaps,
+  lines: Lines,
+  as_of: Line,
+) with scenarios {
   change = each(Change.all)
   rules = zone_model.rules_of(change.zone)
   changed = time.parse(change.moment) else panic("{change.moment} isn't a time")
   expect rules.next_change(changed - 1s) == changed
 
   // Here the showings fall on or beside a half hour, at or near the change or a day to either side.
-  var input = "", listed = List<replay_model.Showing>()
-  for line in lines {
+  compare_with_model(model_caps, lines, as_of, "--zone {change.zone}", rules, line => {
     utc = changed.seconds()
       + (line.quarter % 3 - 1) * 86_400
       + (line.quarter / 3 - 6) * 1800
       + line.nudge
     is_unique = rules.to_moment(rules.to_local(Moment.from_seconds(utc))) is :unique(_)
+    if line.offset is none and is_unique { return (utc, replay_model.local_text(utc, rules)) }
     offset = line.offset else Offset.utc
-    input += if line.offset is none and is_unique {
-      replay_model.local_text(utc, rules)
-    } else {
-      replay_model.local_text(utc, offset.rules()) + offset.suffix
-    }
-
-    input += " {line.name.text}\n"
-    listed.push(replay_model.Showing {
-      utc,
-      name: if line.name is :unnamed { "ad" } else { line.name.text },
-    })
-  }
-
-  written = model_caps.map(cap => cap.written()).join(",")
-  with_tool(() => {
-    expect run_command("replay {written} --zone {change.zone}", input: input)
-      == CommandResult { stdout: replay_model.output(model_caps, listed, rules) }
+    (utc, replay_model.local_text(utc, offset.rules()) + offset.suffix)
   })
 }
 

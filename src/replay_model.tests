@@ -97,8 +97,8 @@ fn lined_up(rows: [(Text, Text, Text)]) -> Text {
   rows.map(row => "{row.0.pad_end(first)}  {row.1.pad_end(second)}  {row.2}\n").join("")
 }
 
-// `listed` isn't empty, and its names are ASCII.
-pub fn output(caps: [Cap], listed: [Showing], rules: Zone) -> Text {
+// `listed` isn't empty, and its names are ASCII. Returns none if `as_of` is too early.
+pub fn output(caps: [Cap], listed: [Showing], rules: Zone, as_of: Int?) -> Text? {
   var shown = List<Showing>(), names = List<Text>(), now = 0, rows = List<(Text, Text, Text)>()
   for showing in listed.sorted_by(showing => showing.utc) {
     now = showing.utc
@@ -111,6 +111,9 @@ pub fn output(caps: [Cap], listed: [Showing], rules: Zone) -> Text {
       shown.push(showing)
     }
   }
+
+  now = as_of else now
+  if shown.any(showing => showing.utc > now) { return none }
 
   var text = lined_up(rows)
   text += "\n{shown.size} allowed, {listed.size - shown.size} refused\n"

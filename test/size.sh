@@ -17,6 +17,13 @@ grep -qx 'any other ad  2027-01-13T00:00:00Z  set by 40000/day@campaign' out
 grep -qx '300000 allowed, 700000 refused' out
 grep -qx 'any other ad  2027-02-01T00:00:00-05:00  set by 300000/month@campaign' out
 
+# As of a time after the list's end, in the last second of that month.
+"$PROGRAM" replay 2/1h,40000/day@campaign,300000/month@campaign --zone America/New_York \
+  --as-of 2027-02-01T04:59:59Z times > out
+grep -qx '300000 allowed, 700000 refused' out
+grep -qx 'Earliest next showing, as of 2027-01-31T23:59:59-05:00:' out
+[ "$(grep -c ' 2027-02-01T00:00:00-05:00  set by 300000/month@campaign$' out)" -eq 50001 ]
+
 # One name of 10,000 letters among 10,000 short ones. That's 200 KB, and each row needs about 70 bytes.
 awk 'BEGIN {
   printf "2027-01-06T09:00 "
