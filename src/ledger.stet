@@ -157,7 +157,11 @@ pub spec fn is_settled(ledger: Ledger, second: Int) -> Bool {
 // Returns the time of the last allowed showing, if that's after this second.
 pub fn Ledger.allowed_after(self, second: Time) -> Time? {
   claim (result is none) == is_settled(self, second)
+  claim if result is some(time) { allowed(@outcomes).last()?.time == time }
 
+  prove stored(@times, :campaign, Ad { name: "" }) == @times.campaign
+  prove @times.campaign == allowed(@outcomes).map(showing => showing.time)
+  prove is_in_order(@times.campaign, @now)
   last = try @times.campaign.last()
   if last > second { last } else { none }
 }
@@ -167,7 +171,27 @@ pub fn Ledger.next(self, ad: Ad, as_of: Time) -> Wait? {
   proved require is_settled(self, as_of)
   claim is_exact(@calendar, result, allowed(@outcomes), @caps, ad, as_of)
 
-  @times.wait(@calendar, @caps, ad, as_of, proof_only(allowed(@outcomes)))
+  // Acting on the answer never takes the viewer over a cap.
+  claim every time: Time {
+    if time == (result?.until else as_of) {
+      obeys_all(@calendar, allowed(@outcomes) + [Showing { time, ad }], @caps)
+    }
+  }
+
+  wait = @times.wait(@calendar, @caps, ad, as_of, proof_only(allowed(@outcomes)))
+  prove every time: Time {
+    every cap in @caps {
+      if time == (wait?.until else as_of) {
+        obeys(@calendar, allowed(@outcomes) + [Showing { time, ad }], cap)
+      }
+    }
+  } by {
+    if time == (wait?.until else as_of) {
+      room_keeps_cap(@calendar, allowed(@outcomes), cap, Showing { time, ad })
+    }
+  }
+
+  wait
 }
 
 fn Ledger.attempt(edit self, showing: Showing) {

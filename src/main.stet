@@ -101,11 +101,28 @@ fn bad_as_of(written: Str, reason: Str) -> Failure {
 }
 
 fn read_as_of(options: Replay, calendar: Calendar) -> Time? {
+  // It's read just like a listed time.
+  claim if options.as_of is some(text) {
+    if clock.read(text, calendar) is :at(time) { succeeds and result == time } else { fails }
+  } else {
+    succeeds and result is none
+  }
+
   written = try options.as_of
   listing.parse_time(written, calendar) catch e { fail bad_as_of(written, e.message) }
 }
 
 fn replay_report(text: Str, options: Replay, calendar: Calendar) -> Text {
+  // Once all is read, a time is refused just when a showing was allowed after it.
+  claim every read_showings(_, _) returned showings {
+    succeeds
+      == if read_as_of(options, calendar) is some(time) {
+        ledger.is_settled(ledger.replay(calendar, syntax.parse(text), showings), time)
+      } else {
+        true
+      }
+  }
+
   as_of = read_as_of(options, calendar)
   replayed = ledger.replay(calendar, read_caps(text), read_showings(options, calendar))
 
@@ -141,8 +158,11 @@ fn run(command: Command) {
     }
   }
 
-  // A bad zone, cap or line stops it before anything is printed.
-  claim if chosen_calendar failed _ or read_caps failed _ or read_showings failed _ {
+  // A bad zone, cap, line or --as-of stops it before anything is printed.
+  claim if chosen_calendar failed _
+      or read_caps failed _
+      or read_showings failed _
+      or replay_report failed _ {
     fails and io.printed() == ""
   }
 

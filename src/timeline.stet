@@ -74,6 +74,8 @@ fn next_row(replayed: Ledger, ad: Ad, as_of: Time) -> Row {
 
   claim if replayed.next(ad, as_of) is some(wait) {
     result.2 == "set by {syntax.format_cap(wait.cap)}"
+  } else {
+    result.2 == "at once, as no cap is full"
   }
 
   name = printed_name(ad)
