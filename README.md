@@ -48,12 +48,30 @@ optionally, an ad's name.
     video         2027-01-07T00:00:00Z  set by 3/day@campaign
     any other ad  2027-01-07T00:00:00Z  set by 3/day@campaign
 
+The next showings are worked out from the latest listed time, unless you choose another with
+`--as-of TIME`. TIME is written like a listed time, but isn't a showing, and changes no verdict.
+
+    $ printf '2027-01-06T%s\n' '09:45 banner' '09:50 video' |
+        freqcap replay 1/30m --as-of 2027-01-06T10:15
+    2027-01-06T09:45:00Z  banner  allowed
+    2027-01-06T09:50:00Z  video   allowed
+
+    2 allowed, 0 refused
+
+    Earliest next showing, as of 2027-01-06T10:15:00Z:
+    banner        2027-01-06T10:15:00Z  at once, as no cap is full
+    video         2027-01-06T10:20:00Z  set by 1/30m
+    any other ad  2027-01-06T10:15:00Z  at once, as no cap is full
+
+TIME can't be before the last allowed showing. To ask about an earlier time, leave the later lines out.
+
 **A line's second word is always a name,** even if it's `PM`, `Z` or `UTC`. So `2027-01-06T09:00 PM` is
 a showing at nine in the morning, of an ad called `PM`. Use the 24-hour clock, and join `Z` or an
 offset to its time.
 
 The exit code is 0 even if showings were refused. It's 1 for a bad cap or line, 2 for a wrong
-command line or an unreadable file, and 3 if the output couldn't be written.
+command line, an `--as-of` that can't be used or an unreadable file, and 3 if the output couldn't be
+written.
 
 ## Clocks and zones
 The campaign's clock is UTC, unless you choose another. All three commands take `--zone NAME`, with an
@@ -104,7 +122,11 @@ src/spec/calendars.stet define the terms.
 - Each wait is exact. Every cap has room at that second, and the cap that's named is full at each
   second until then. If several set the same time, it's the first as they were written.
 - A showing's row has its time, its name and that verdict. An ad's row has the first second, from the
-  latest listed time on, at which it would be allowed, and any cap that set it.
+  "as of" time on, at which it would be allowed, and any cap that set it. One more showing at that
+  second breaks no cap.
+- `--as-of` is read just like a listed time, and the showings are judged without it. A time that can
+  be read is refused just when a showing was allowed after it. That the heading and the rows are given
+  that time, or else the latest listed one, is only tested.
 - Both kinds of row carry the ad's exact name, if it has no backslash and no control or invisible
   character, and padding it only adds spaces. How other names are spelled out, and that the report has
   all of those rows, are only tested.
@@ -131,7 +153,7 @@ src/spec/calendars.stet define the terms.
 - Any printed time up to the year 9999, listed again with the same zone, means the same second. That
   an offset's text has the usual meaning is only tested, on every offset.
 - A command that succeeds prints just its report, for the caps as written and the clock that was
-  asked for. After a bad zone, cap or line, nothing goes to standard output.
+  asked for. After a bad zone, cap, line or `--as-of`, nothing goes to standard output.
 
 No index or sum goes out of range, apart from the count of input lines, which is checked as it runs.
 A zone's rules are checked as they're loaded, for whole minutes and for changes two days or more apart.
@@ -151,4 +173,4 @@ Besides what's named above:
 - That a replay's report grows no faster than its list.
 - The wording and layout of the reports, their totals, the command line and the exit codes. The whole
   output of `replay` is compared with a separate model's, src/replay_model.tests, on generated caps,
-  showings and offsets, and around ten real changes of clock.
+  showings and offsets, with and without `--as-of`, and around ten real changes of clock.
