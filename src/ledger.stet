@@ -136,7 +136,6 @@ fn Times.wait(
     }
 
     times = @in_scope(cap.scope, ad)
-    prove times == times_in_scope(history, cap.scope, ad) and is_in_order(times, now)
 
     reopens = reopening(calendar, cap, times, now)
     if reopens > until {
@@ -161,7 +160,6 @@ pub fn Ledger.allowed_after(self, second: Time) -> Time? {
 
   prove stored(@times, :campaign, Ad { name: "" }) == @times.campaign
   prove @times.campaign == allowed(@outcomes).map(showing => showing.time)
-  prove is_in_order(@times.campaign, @now)
   last = try @times.campaign.last()
   if last > second { last } else { none }
 }

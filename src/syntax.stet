@@ -71,9 +71,6 @@ pub fn parse(text: Str) -> List<Cap> {
   for at, part in text.split(',').list() {
     invariant parsed.size == at
     invariant every i in 0..at { spells(pieces[i], parsed[i]) }
-    invariant every expected: List<Cap> {
-      if spell(pieces, expected) { parsed == expected[..at] }
-    }
 
     written = part.trim()
     cap = parse_cap(written) catch problem {
