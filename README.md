@@ -65,9 +65,9 @@ The next showings are worked out from the latest listed time, unless you choose 
 
 TIME can't be before the last allowed showing. To ask about an earlier time, leave the later lines out.
 
-**A line's second word is always a name,** even if it's `PM`, `Z` or `UTC`. So `2027-01-06T09:00 PM` is
-a showing at nine in the morning, of an ad called `PM`. Use the 24-hour clock, and join `Z` or an
-offset to its time.
+**A line's second word is a name,** even if it's `PM`, `Z` or `UTC`. So `2027-01-06T09:00 PM` is a
+showing at nine in the morning, of an ad called `PM`. Use the 24-hour clock, and join `Z` or an offset
+to its time. But a word that begins with `#` starts a comment, so `#1` can't name an ad.
 
 The exit code is 0 even if showings were refused. It's 1 for a bad cap or line, 2 for a wrong
 command line, an `--as-of` that can't be used or an unreadable file, and 3 if the output couldn't be
@@ -108,8 +108,12 @@ Other needless caps may stay, and so may any whose count is above 1,000.
 
 ## What's proved
 These hold for all caps and showings, and for any list of clock changes that are two days or more
-apart. That a zone's list is taken correctly from IANA's rules is only tested. src/meaning.stet and
-src/spec/calendars.stet define the terms.
+apart. src/meaning.stet and src/spec/calendars.stet define the terms.
+
+Two jobs around them are only tested:
+- Setting the clock: that `--zone` gives IANA's changes for that zone, and that an offset such as
+  `-05:00` has its usual meaning.
+- Putting a report together: that it has every row, each in its place, and the right "as of" time.
 
 **The calendar**
 - A day begins when the clock first shows that date or a later one. Weeks begin on Monday, and months
@@ -119,17 +123,16 @@ src/spec/calendars.stet define the terms.
 - The allowed showings never exceed any cap, in any window, across clock changes too.
 - Each showing that was read is judged once, in order of time, and in the order listed within a
   second. It's refused only if a cap is full. Only the allowed showings before it count.
-- Each wait is exact. Every cap has room at that second, and the cap that's named is full at each
-  second until then. If several set the same time, it's the first as they were written.
-- A showing's row has its time, its name and that verdict. An ad's row has the first second, from the
-  "as of" time on, at which it would be allowed, and any cap that set it. One more showing at that
-  second breaks no cap.
-- `--as-of` is read just like a listed time, and the showings are judged without it. A time that can
-  be read is refused just when a showing was allowed after it. That the heading and the rows are given
-  that time, or else the latest listed one, is only tested.
-- Both kinds of row carry the ad's exact name, if it has no backslash and no control or invisible
-  character, and padding it only adds spaces. How other names are spelled out, and that the report has
-  all of those rows, are only tested.
+- A showing's row has its time and that verdict. A refusal's "until" is the first second at which the
+  ad would be allowed if nothing else were shown. A later showing of another ad can put that off.
+- An ad's next showing is the first second, from the "as of" time on, at which it would be allowed.
+  One more showing at that second breaks no cap. That's for one ad: showing it may put off the others.
+- The cap that's named for a wait is full until the wait ends. If several set the same time, it's the
+  first as they were written.
+- `--as-of` is read just like a listed time, and changes no verdict. If it can be read, it's refused
+  when a showing of any ad was allowed after it, and only then.
+- A row has the ad's exact name, unless that has a backslash or a control or invisible character.
+  Spelling those out is only tested.
 
 **Simplifying and explaining**
 - The standard form has only caps that were written, and allows exactly the same showings on the
@@ -143,15 +146,15 @@ src/spec/calendars.stet define the terms.
 - Each piece between commas is read as one cap, and none is skipped. A cap in its standard spelling is
   read with its count and scope. `day`, `week`, `month`, and up to a billion of `s`, `m`, `h` or `d`
   are read as the windows that they name.
-- A line's name is its second word, byte for byte, or else `ad`. A line is skipped only if it has no
-  words before its comment. It's refused just when it isn't UTF-8, or has a line break inside it, a
-  time that can't be read, a name that begins with `+` or `-`, or a third word before its comment.
-  Finding its words and line breaks, and collecting the lines, are only tested.
-- A time that has its seconds is read as that second on the campaign's clock, and times up to the
-  year 9999 are printed with the right date and time of day. In a zone, a time before 2000 is refused,
-  and one without an offset is accepted just when the clock shows it once.
-- Any printed time up to the year 9999, listed again with the same zone, means the same second. That
-  an offset's text has the usual meaning is only tested, on every offset.
+- Apart from any `#` comment, a line's first word is its time. Its second is the ad's name, byte for
+  byte, or the name is `ad` if there's none. A line is skipped only if it has no such words. Finding
+  the words and line breaks, and collecting the lines, are only tested.
+- A line is refused when it isn't UTF-8, or has a line break inside it, a time that can't be read, a
+  name that begins with `+` or `-`, or a third word before its comment, and only then.
+- A time that's written with its seconds is read as that second on the campaign's clock. In a zone, a
+  time before 2000 is refused, and one without an offset is accepted just when the clock shows it once.
+- A time up to the year 9999 is printed with the right date and time of day. Listed again with the
+  same zone, it means the same second.
 - A command that succeeds prints just its report, for the caps as written and the clock that was
   asked for. After a bad zone, cap, line or `--as-of`, nothing goes to standard output.
 
