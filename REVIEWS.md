@@ -45,3 +45,36 @@ README.md or NOTES.md gives each of these as a rule, but each could hurt a user.
 6. **A refusal's "until" is no promise.** In README.md's first replay, `banner` is "refused by 2/1h until"
    23:00. But `video` then fills the campaign's cap, so a `banner` added at 23:00 is refused too. The
    rows under "Earliest next showing" are right.
+
+## 2027-01-06, a second review of the same code
+**No bug was found.** This looked where the review above didn't, and its six questions still stand.
+
+### What was tried
+- 6,000 cap strings through `explain`, in 32 zones and in none, against a model written for this review.
+  Counts and windows were at the edge of being redundant, with months, skipped dates and half-hour
+  changes of clock. No cap was wrongly removed, no reason was wrong, and none stayed that one other cap,
+  or sliding caps together, had to remove.
+- 400 mixes of sliding and resetting caps against a count of up to 1,000. Each was tried at the longest
+  window that they guarantee, and at one second more. All 800 answers were right, each within 0.03 s.
+- The command line: repeated, misplaced and empty options, unquoted spaces in caps and times, `1,000/day`,
+  and zone names that are abbreviations, offsets or paths.
+- Reading and writing: a list that arrives a byte at a time, non-blocking and closed streams, a file
+  replaced or emptied while it's read, two lists joined, CSV, UTF-16, and NULs or terminal codes in a name.
+- Size: a name of 50 MB, names with millions of accents or joined emoji, explaining 8,000 caps in a zone,
+  1,000 monthly caps on 100,000 showings, and a million showings over 8,000 years. None took 2 s.
+
+### For the owner to decide
+7. **A second `--zone` silently replaces the first.** `simplify 5/24h,5/day --zone America/New_York
+   --zone Asia/Tokyo` prints `5/24h` and exits with 0. Someone who wanted one string for both cities has
+   lost a cap that New York needs, and the output names no zone. The last `--as-of` or `--utc-offset` wins
+   too. Neither README.md nor NOTES.md says so. Should a repeated option be refused?
+8. **`--zone EST` and `--zone MST` have no summer time,** though `CET` has. That's IANA's meaning, but may
+   not be a campaign manager's. Under `1/day`, `EST` allows both `2027-07-07T00:30-04:00` and
+   `2027-07-07T01:30-04:00`, where `America/New_York` refuses the second. Should README.md warn of it?
+9. **Joining two lists can lose a showing, if the first has no final line break.** The line
+   `2027-01-06T09:00 a2027-01-06T09:10` is one showing of an ad with an odd name. If the first list ends in
+   a comment, the next one's first showing leaves no trace. Should `replay` take several files, so that
+   nobody needs `cat`?
+10. **A pasted no-break space in a cap string gets a puzzling message.** After the comma in `1/1h, 2/day`,
+    it gives `cap 2, " 2/day": the count must be a whole number, 1 or more`. In a list, the same character
+    is a space. Should it be one here too?
