@@ -720,3 +720,22 @@ test "only replay takes --as-of" with scenarios {
     expect ran.exit_code == 2 and ran.stdout == "" and ran.stderr.contains("--as-of")
   })
 }
+
+table Option | flag: Str      | first: Str         | other: Str {
+  zone       | "--zone"       | "America/New_York" | "Asia/Tokyo"
+  utc_offset | "--utc-offset" | "-05:00"           | "Z"
+  as_of      | "--as-of"      | "2027-01-06T10:00" | "2027-01-06T11:00"
+}
+
+test "an option that's given twice is refused by name, even if the values agree" with scenarios {
+  option = each(Option.all)
+  command = if option is :zone { each("explain", "simplify", "replay") } else { "replay" }
+  first = "{option.flag} {option.first}"
+  second = "{option.flag}{each(" ", "=")}{each(option.first, option.other)}"
+  args = each("5/24h,5/day {first} {second}", "{first} 5/24h,5/day {second}")
+  with_tool(() => {
+    ran = run_command("{command} {args}", input: "2027-01-06T09:00 banner\n")
+    expect ran.exit_code == 2 and ran.stdout == ""
+    expect ran.stderr.contains("{option.flag} was given twice")
+  })
+}
