@@ -69,6 +69,8 @@ TIME can't be before the last allowed showing. To ask about an earlier time, lea
 showing at nine in the morning, of an ad called `PM`. Use the 24-hour clock, and join `Z` or an offset
 to its time. But a word that begins with `#` starts a comment, so `#1` can't name an ad.
 
+An option can be given only once, even with the same value.
+
 The exit code is 0 even if showings were refused. It's 1 for a bad cap or line, 2 for a wrong
 command line, an `--as-of` that can't be used or an unreadable file, and 3 if the output couldn't be
 written.

@@ -179,7 +179,7 @@ fn run(command: Command) {
 }
 
 fn main() -> u8 {
-  command = cli.read<Command>("freqcap") catch e { return cli.report(e) }
+  command = cli.read<Command>("freqcap", reject_repeats: true) catch e { return cli.report(e) }
   run(command) catch e {
     return io.report(e.exit_code, "freqcap: {system.unquoted_line(e.message)}")
   }
