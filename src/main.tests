@@ -739,3 +739,42 @@ test "an option that's given twice is refused by name, even if the values agree"
     expect ran.stderr.contains("{option.flag} was given twice")
   })
 }
+
+test "a numbered ad isn't taken for a comment" with scenarios {
+  prefix = each("", "Ad ")
+  input = "2027-01-06T09:00 {prefix}#1\n2027-01-06T09:10 {prefix}#2\n"
+  with_tool(() => {
+    expect run_command("replay 1/1h", input: input)
+      == refuses(1, "line 1: an ad's name can't begin with #, and a comment needs a space after it")
+  })
+}
+
+test "comments may hold # and times, and names may hold #, a date or a time of day" with scenarios {
+  input = """
+    #2027-01-06T08:30 ad#2
+    2027-01-06T09:00 # no name
+    2027-01-06T09:10 ad#2 # not #1
+    2027-01-06T09:20 sale-2027-01-06 #
+    2027-01-06T09:30 spot_00:30 # moved from 2027-01-06T08:00
+    2027-01-06T09:40 ad#2
+    """
+  expected = """
+    2027-01-06T09:00:00Z  ad               allowed
+    2027-01-06T09:10:00Z  ad#2             allowed
+    2027-01-06T09:20:00Z  sale-2027-01-06  allowed
+    2027-01-06T09:30:00Z  spot_00:30       allowed
+    2027-01-06T09:40:00Z  ad#2             refused by 1/1h until 2027-01-06T10:10:00Z
+
+    4 allowed, 1 refused
+
+    Earliest next showing, as of 2027-01-06T09:40:00Z:
+    ad               2027-01-06T10:00:00Z  set by 1/1h
+    ad#2             2027-01-06T10:10:00Z  set by 1/1h
+    sale-2027-01-06  2027-01-06T10:20:00Z  set by 1/1h
+    spot_00:30       2027-01-06T10:30:00Z  set by 1/1h
+    any other ad     2027-01-06T09:40:00Z  at once, as no cap is full
+    """
+  with_tool(() => {
+    expect run_command("replay 1/1h", input: input) == prints(expected)
+  })
+}
