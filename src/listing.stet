@@ -15,10 +15,11 @@ pub table Problem | message: Str {
   extra_words     | "an ad's name must be one word"
 }
 
-// Whether the line ends, or its comment begins, at this word.
+// Whether the line ends, or its comment begins, at this word. No word after the time is ever left
+// out, unless a lone # has come before it.
 spec fn has_ended(words: [Str], at: Int) -> Bool {
   word = words.get(at) else return true
-  word.starts_with("#")
+  if at == 0 { word.starts_with("#") } else { word == "#" }
 }
 
 spec fn lists(words: [Str], showing: Showing, calendar: Calendar) -> Bool {
@@ -38,7 +39,10 @@ spec fn is_well_formed(text: Str, calendar: Calendar) -> Bool {
   if has_ended(words, 0) { return true }
   if clock.read(words[0], calendar) is not :at(_) { return false }
   if has_ended(words, 1) { return true }
-  has_ended(words, 2) and not words[1].starts_with("+") and not words[1].starts_with("-")
+  has_ended(words, 2)
+    and not words[1].starts_with("+")
+    and not words[1].starts_with("-")
+    and not words[1].starts_with("#")
 }
 
 // Any Unicode space ends a word, or a pasted no-break space would make an ad that looks like
