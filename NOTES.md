@@ -52,8 +52,7 @@ owner has to say whether the later showings count against an earlier one, and wh
 - In a report, each control or invisible character of a name is spelled out, as in `banner\u{200e}`,
   and a backslash is doubled. That includes the joiners in some emoji and in Persian.
 - A name that's wider than 80 columns is printed in full, but the other rows aren't lined up with it.
-- Blank lines are skipped, and a word that begins with `#` starts a comment. Any Unicode space,
-  such as a no-break space, separates a line's words.
+- Blank lines are skipped. Any Unicode space, such as a no-break space, separates a line's words.
 - Lines end with LF or CR LF. Any other line break between two words, such as a lone CR or U+2028, is
   refused, even in a comment.
 - One bad line stops the replay before anything is printed.

@@ -67,7 +67,11 @@ TIME can't be before the last allowed showing. To ask about an earlier time, lea
 
 **A line's second word is a name,** even if it's `PM`, `Z` or `UTC`. So `2027-01-06T09:00 PM` is a
 showing at nine in the morning, of an ad called `PM`. Use the 24-hour clock, and join `Z` or an offset
-to its time. But a word that begins with `#` starts a comment, so `#1` can't name an ad.
+to its time.
+
+**Comments.** A line whose first word begins with `#` is skipped. After a time, only a `#` that's a word
+by itself starts a comment. A longer word that begins with `#` is refused there, so `#1` can't name an
+ad, though `ad#1` can.
 
 An option can be given only once, even with the same value.
 
@@ -152,7 +156,7 @@ Two jobs around them are only tested:
   byte, or the name is `ad` if there's none. A line is skipped only if it has no such words. Finding
   the words and line breaks, and collecting the lines, are only tested.
 - A line is refused when it isn't UTF-8, or has a line break inside it, a time that can't be read, a
-  name that begins with `+` or `-`, or a third word before its comment, and only then.
+  name that begins with `+`, `-` or `#`, or a third word before its comment, and only then.
 - A time that's written with its seconds is read as that second on the campaign's clock. In a zone, a
   time before 2000 is refused, and one without an offset is accepted just when the clock shows it once.
 - A time up to the year 9999 is printed with the right date and time of day. Listed again with the

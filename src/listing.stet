@@ -11,6 +11,7 @@ pub table Problem | message: Str {
   bad_zone_time   | "expected a time in the years 2000 to 9999, such as 2027-01-06T09:30:00"
   skipped_time    | "the zone's clock skips this time, so correct it or join an offset to it"
   repeated_time   | "the zone's clock shows this time twice, so join an offset to it to say which"
+  leading_hash    | "an ad's name can't begin with #, and a comment needs a space after it"
   loose_offset    | "an offset must be joined to its time, and an ad's name can't begin with + or -"
   extra_words     | "an ad's name must be one word"
 }
@@ -49,7 +50,8 @@ spec fn is_well_formed(text: Str, calendar: Calendar) -> Bool {
 // another.
 fn words_before_comment(text: Str) -> List<Str> {
   var words = unicode.words(text)
-  if words.find_where(word => word.starts_with("#")) is some(at) { words.truncate(at) }
+  if words.first() is some(first) and first.starts_with("#") { return [] }
+  if words.find_where(word => word == "#") is some(at) { words.truncate(at) }
   words
 }
 
@@ -94,6 +96,7 @@ pub fn parse_line(line: [u8], calendar: Calendar) -> Showing? {
 
   words = words_before_comment(text)
   time = parse_time(try words.first(), calendar)
+  if words.any(word => word.starts_with("#")) { fail Problem.leading_hash }
   name = words.get(1) else "ad"
   if name.starts_with("+") or name.starts_with("-") { fail Problem.loose_offset }
   if words.size > 2 { fail Problem.extra_words }

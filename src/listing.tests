@@ -3,7 +3,7 @@ fn read_line(line: [u8]) -> Showing? { parse_line(line, calendars.utc) }
 test "a line has a time, and may name an ad" {
   expect read_line(" 0001-01-01T00:01\tcafé#2 # a comment")
     == Showing { time: 60, ad: Ad { name: "café#2" } }
-  expect read_line(each("0001-01-01T00:01", "0001-01-01T00:01 #1"))
+  expect read_line(each("0001-01-01T00:01", "0001-01-01T00:01 # 1", "0001-01-01T00:01 #"))
     == Showing { time: 60, ad: Ad { name: "ad" } }
 }
 
@@ -23,7 +23,13 @@ test "a name is one word, whichever spaces are in it" {
 }
 
 test "blank lines and comments are skipped" {
-  expect read_line(each("", " \t", "# two words")) is none
+  expect read_line(each("", " \t", "# two words", " #1 #2")) is none
+}
+
+test "after the time, a longer word that begins with # is refused unless it's in a comment" {
+  rest = each("#1", "##", "Ad #1", "a #note", "#1 # note", "big banner #1", "#\u{200b} note")
+  expect read_line("0001-01-01T00:00 {rest}") fails :leading_hash
+  expect read_line("0001-01-01T00:00 a #{each(" ", "\t", "\u{a0}")}{rest}")?.ad == Ad { name: "a" }
 }
 
 test "a spare line break at either end of a line hides nothing, so it's ignored" {
