@@ -779,3 +779,12 @@ test "comments may hold # and times, and names may hold #, a date or a time of d
     expect run_command("replay 1/1h", input: input) == prints(expected)
   })
 }
+
+test "a showing that's joined onto a name is refused" with scenarios {
+  rest =
+    each("a2027-01-06T09:10", "a2027-01-06T09:10 b", "2027-01-06T09:10", "a 2027-01-06T09:10 b")
+  with_tool(() => {
+    expect run_command("replay 1/1h@campaign", input: "2027-01-06T09:00 {rest}\n")
+      == refuses(1, "line 1: each showing needs its own line, and an ad's name can't hold a time")
+  })
+}
