@@ -788,3 +788,42 @@ test "a showing that's joined onto a name is refused" with scenarios {
       == refuses(1, "line 1: each showing needs its own line, and an ad's name can't hold a time")
   })
 }
+
+// What may come between one list's last line and the next list's first.
+table Seam        | text: Str {
+  line_break      | "\n"
+  nothing         | ""
+  space           | " "
+  comma           | ","
+  byte_order_mark | "\u{feff}"
+}
+
+table Suffix | text: Str {
+  no_offset  | ""
+  utc        | "Z"
+  behind     | "-00:00"
+}
+
+data Joined { seam: Seam, time: Time, has_seconds: Bool, suffix: Suffix, name: Name }
+type JoinedLines = List<Joined> where 1 <= it.size <= 3
+
+test "however lists are joined, every showing is counted or the list is refused" (
+  first_name: Name,
+  lines: JoinedLines,
+) with scenarios {
+  var input = "2027-01-06T09:00 {first_name.text}"
+  for line in lines {
+    written =
+      clock.write(line.time, calendars.utc).first_bytes(if line.has_seconds { 19 } else { 16 })
+    input += "{line.seam.text}{written}{line.suffix.text} {line.name.text}".trim_suffix(" ")
+  }
+
+  with_tool(() => {
+    ran = run_command("replay 9/day", input: input)
+    if lines.all(line => line.seam is :line_break) {
+      expect ran.stdout.contains("\n{lines.size + 1} allowed, 0 refused\n")
+    } else {
+      expect ran.exit_code == 1 and ran.stdout == ""
+    }
+  })
+}
