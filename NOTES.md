@@ -55,6 +55,8 @@ owner has to say whether the later showings count against an earlier one, and wh
 - Blank lines are skipped. Any Unicode space, such as a no-break space, separates a line's words.
 - Lines end with LF or CR LF. Any other line break between two words, such as a lone CR or U+2028, is
   refused, even in a comment.
+- If a name has several words, it's refused for a `#` that begins any of them, or else for a time in
+  any of them, before it's refused for being more than one word.
 - One bad line stops the replay before anything is printed.
 - The list needn't be sorted. Showings in the same second are tried in the order listed, and any
   number of them may be allowed.

@@ -73,6 +73,10 @@ to its time.
 by itself starts a comment. A longer word that begins with `#` is refused there, so `#1` can't name an
 ad, though `ad#1` can.
 
+**Each showing needs its own line.** A name can't contain the shape `0000-00-00T00:00`, with any digits,
+as it would if you joined two lists and the first had no final line break. But a comment may hold a
+time, so **a showing that's joined onto a comment goes unnoticed.**
+
 An option can be given only once, even with the same value.
 
 The exit code is 0 even if showings were refused. It's 1 for a bad cap or line, 2 for a wrong
@@ -156,7 +160,8 @@ Two jobs around them are only tested:
   byte, or the name is `ad` if there's none. A line is skipped only if it has no such words. Finding
   the words and line breaks, and collecting the lines, are only tested.
 - A line is refused when it isn't UTF-8, or has a line break inside it, a time that can't be read, a
-  name that begins with `+`, `-` or `#`, or a third word before its comment, and only then.
+  name that begins with `+`, `-` or `#` or holds a time, or a third word before its comment, and only
+  then. Finding a time in a name is only tested.
 - A time that's written with its seconds is read as that second on the campaign's clock. In a zone, a
   time before 2000 is refused, and one without an offset is accepted just when the clock shows it once.
 - A time up to the year 9999 is printed with the right date and time of day. Listed again with the

@@ -12,6 +12,7 @@ pub table Problem | message: Str {
   skipped_time    | "the zone's clock skips this time, so correct it or join an offset to it"
   repeated_time   | "the zone's clock shows this time twice, so join an offset to it to say which"
   leading_hash    | "an ad's name can't begin with #, and a comment needs a space after it"
+  second_time     | "each showing needs its own line, and an ad's name can't hold a time"
   loose_offset    | "an offset must be joined to its time, and an ad's name can't begin with + or -"
   extra_words     | "an ad's name must be one word"
 }
@@ -44,6 +45,7 @@ spec fn is_well_formed(text: Str, calendar: Calendar) -> Bool {
     and not words[1].starts_with("+")
     and not words[1].starts_with("-")
     and not words[1].starts_with("#")
+    and not holds_time(words[1])
 }
 
 // Any Unicode space ends a word, or a pasted no-break space would make an ad that looks like
@@ -57,6 +59,12 @@ fn words_before_comment(text: Str) -> List<Str> {
 
 // LF, VT, FF, CR, NEL, and the line and paragraph separators.
 fn is_line_break(char: Char) -> Bool { char is '\n'..='\r' | '\u{85}' | '\u{2028}' | '\u{2029}' }
+
+// Every listed time begins with this shape, so the word may hide a showing whose line break was
+// lost.
+fn holds_time(word: Str) -> Bool {
+  word.bytes.map(byte => if byte.is_digit() { '0' } else { byte }).contains("0000-00-00T00:00")
+}
 
 pub fn parse_time(text: Str, calendar: Calendar) -> Time {
   claim succeeds == (clock.read(text, calendar) is :at(_))
@@ -97,6 +105,7 @@ pub fn parse_line(line: [u8], calendar: Calendar) -> Showing? {
   words = words_before_comment(text)
   time = parse_time(try words.first(), calendar)
   if words.any(word => word.starts_with("#")) { fail Problem.leading_hash }
+  if words[1..].any(word => holds_time(word)) { fail Problem.second_time }
   name = words.get(1) else "ad"
   if name.starts_with("+") or name.starts_with("-") { fail Problem.loose_offset }
   if words.size > 2 { fail Problem.extra_words }

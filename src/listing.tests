@@ -32,6 +32,19 @@ test "after the time, a longer word that begins with # is refused unless it's in
   expect read_line("0001-01-01T00:00 a #{each(" ", "\t", "\u{a0}")}{rest}")?.ad == Ad { name: "a" }
 }
 
+test "a name can't hold the shape of a time, even of one that doesn't exist" {
+  shape = each("0000-00-00T00:00", "9999-99-99T99:99", "1234-56-78T90:12")
+  name = "{each("", "a", "7", "\u{e9}", "-", "2027-01-06T")}{shape}{each("", ":00Z", "x")}"
+  expect read_line("0001-01-01T00:00 {name}") fails :second_time
+}
+
+test "a name may differ from the shape of a time in any one place" {
+  time = "2027-01-06T09:10"
+  at = each(0..time.size)
+  name = "a{time[..at]}{each("", "t", "\u{660}")}{time[at + 1..]}"
+  expect read_line("0001-01-01T00:00 {name}")?.ad == Ad { name }
+}
+
 test "a spare line break at either end of a line hides nothing, so it's ignored" {
   expect read_line(each("0001-01-01T00:00 a\r", "\u{c}0001-01-01T00:00 a"))?.ad == Ad { name: "a" }
   expect read_line(each("\u{c}", "# note\r")) is none

@@ -398,6 +398,7 @@ test "every kind of bad line stops the replay with 1" with scenarios {
     :skipped_time => concat(["2027-03-14T02:30"])
     :repeated_time => concat(["2027-11-07T01:30 banner"])
     :leading_hash => concat(["2027-01-06T09:00 #1"])
+    :second_time => concat(["2027-01-06T09:00 a2027-01-06T09:10"])
     :loose_offset => concat(["2027-01-06T09:00 +02:00"])
     :extra_words => concat(["2027-01-06T09:00 big banner"])
   }
