@@ -828,3 +828,15 @@ test "however lists are joined, every showing is counted or the list is refused"
     }
   })
 }
+
+fn refuses_spelling(line_number: Int, first_line: Int) -> CommandResult {
+  reason = "the ad's name is another spelling of the one that first appeared on line {first_line}"
+  refuses(1, "line {line_number}: {reason}")
+}
+
+test "a second spelling of a name is refused, with the line of the first" with scenarios {
+  input = "2027-01-06T09:00 caf\u{e9}\n2027-01-06T09:05 banner\n2027-01-06T09:10 cafe\u{301}\n"
+  with_tool(() => {
+    expect run_command("replay 1/1h", input: input) == refuses_spelling(3, 1)
+  })
+}
