@@ -3,6 +3,7 @@ must only panic explicitly
 import cli
 import io
 import system
+import unicode
 import ./calendars { Calendar }
 import ./caps { Cap, Showing, Time }
 import ./clock
@@ -79,6 +80,15 @@ fn read_caps(text: Str) -> List<Cap> {
 }
 
 fn read_showings(options: Replay, calendar: Calendar) -> List<Showing> {
+  // No ad can get a second allowance under another spelling.
+  claim if succeeds {
+    every one in result {
+      every other in result {
+        if unicode.nfc(one.ad.name) == unicode.nfc(other.ad.name) { one.ad == other.ad }
+      }
+    }
+  }
+
   var showings = List<Showing>(), line_number = 0
   io.reader_or_stdin(options.file?.path()).each_line(line => {
     line_number += 1

@@ -840,3 +840,49 @@ test "a second spelling of a name is refused, with the line of the first" with s
     expect run_command("replay 1/1h", input: input) == refuses_spelling(3, 1)
   })
 }
+
+// Names with the same `ad` are the same in NFC. The others differ, however alike they look.
+table Spelling | text: Str                  | ad: Int {
+  composed     | "caf\u{e9}"                | 1
+  decomposed   | "cafe\u{301}"              | 1
+  cyrillic     | "c\u{430}f\u{e9}"          | 2
+  ascii_k      | "K"                        | 3
+  kelvin       | "\u{212a}"                 | 3
+  wide_k       | "\u{ff2b}"                 | 4
+  lower_k      | "k"                        | 5
+  both_dots    | "\u{1e69}"                 | 6
+  dot_below    | "s\u{323}\u{307}"          | 6
+  dot_above    | "s\u{307}\u{323}"          | 6
+  syllable     | "\u{d55c}"                 | 7
+  letters      | "\u{1112}\u{1161}\u{11ab}" | 7
+}
+
+type SpelledLines = List<Spelling?> where it.size <= 8  // A none is a comment.
+
+test "a list is refused just at the first line that respells a name" (lines: SpelledLines)
+    with scenarios {
+  // The times run backward, so the first line isn't the first showing.
+  var input = "", refusal: CommandResult? = none
+  for at, line in lines {
+    spelling = line else {
+      input += "# note\n"
+      continue
+    }
+
+    input += "2027-01-06T09:0{9 - at} {spelling.text}\n"
+    first = lines.find_where(other => other?.ad == spelling.ad) else panic("it finds itself")
+    if refusal is none and lines[first] != spelling {
+      refusal = refuses_spelling(at + 1, first + 1)
+    }
+  }
+
+  ads = Set.of(lines.filter_map(line => line?.ad))
+  with_tool(() => {
+    ran = run_command("replay 1/1h", input: input + "2027-01-06T09:00\n")
+    if refusal is some(expected) {
+      expect ran == expected
+    } else {
+      expect ran.stdout.contains("\n{ads.size + 1} allowed, ")
+    }
+  })
+}
