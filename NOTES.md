@@ -26,6 +26,7 @@ owner has to say whether the later showings count against an earlier one, and wh
 7. Any printed time up to the year 9999, listed again with the same zone, means the same second.
 8. `--as-of` never changes a showing's verdict or the totals, and no next showing is before its time.
 9. No option's value is silently dropped.
+10. No report counts two spellings of a name that are the same in NFC as different ads.
 
 ## Other rules
 - Spaces around a cap's count, window and scope are ignored. Letters are lower case, so that `1M`

@@ -77,6 +77,10 @@ ad, though `ad#1` can.
 as it would if you joined two lists and the first had no final line break. But a comment may hold a
 time, so **a showing that's joined onto a comment goes unnoticed.**
 
+**Keep to one spelling of a name.** `café` can be written with U+00E9, or with `e` and U+0301. Either
+will do, but a line is refused if its name differs from an earlier line's and is the same in Unicode's
+normal form NFC. Other look-alikes, such as Latin and Cyrillic `a`, are still different ads.
+
 An option can be given only once, even with the same value.
 
 The exit code is 0 even if showings were refused. It's 1 for a bad cap or line, 2 for a wrong
@@ -159,9 +163,11 @@ Two jobs around them are only tested:
 - Apart from any `#` comment, a line's first word is its time. Its second is the ad's name, byte for
   byte, or the name is `ad` if there's none. A line is skipped only if it has no such words. Finding
   the words and line breaks, and collecting the lines, are only tested.
-- A line is refused when it isn't UTF-8, or has a line break inside it, a time that can't be read, a
-  name that begins with `+`, `-` or `#` or holds a time, or a third word before its comment, and only
-  then. Finding a time in a name is only tested.
+- Taken by itself, a line is refused when it isn't UTF-8, or has a line break inside it, a time that
+  can't be read, a name that begins with `+`, `-` or `#` or holds a time, or a third word before its
+  comment, and only then. Finding a time in a name is only tested.
+- No two ads in a list that's accepted have names that are the same in NFC. A name is refused as
+  another spelling only if an earlier showing's is one. The line numbers in that message are only tested.
 - A time that's written with its seconds is read as that second on the campaign's clock. In a zone, a
   time before 2000 is refused, and one without an offset is accepted just when the clock shows it once.
 - A time up to the year 9999 is printed with the right date and time of day. Listed again with the
