@@ -886,3 +886,29 @@ test "a list is refused just at the first line that respells a name" (lines: Spe
     }
   })
 }
+
+test "one spelling is printed as it's written, and a trailing blank is shown" with scenarios {
+  input = """
+    2027-01-06T09:00 cafe\u{301}
+    2027-01-06T09:10 cafe\u{301}
+    2027-01-06T09:20 banner
+    2027-01-06T09:30 banner\u{2800}
+    """
+  expected = """
+    2027-01-06T09:00:00Z  cafe\u{301}            allowed
+    2027-01-06T09:10:00Z  cafe\u{301}            refused by 1/1h until 2027-01-06T10:00:00Z
+    2027-01-06T09:20:00Z  banner          allowed
+    2027-01-06T09:30:00Z  banner\\u\{2800}  allowed
+
+    3 allowed, 1 refused
+
+    Earliest next showing, as of 2027-01-06T09:30:00Z:
+    cafe\u{301}            2027-01-06T10:00:00Z  set by 1/1h
+    banner          2027-01-06T10:20:00Z  set by 1/1h
+    banner\\u\{2800}  2027-01-06T10:30:00Z  set by 1/1h
+    any other ad    2027-01-06T09:30:00Z  at once, as no cap is full
+    """
+  with_tool(() => {
+    expect run_command("replay 1/1h", input: input) == prints(expected)
+  })
+}

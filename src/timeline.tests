@@ -30,10 +30,16 @@ table Invisible      | char: Char {
   joiner             | '\u{200d}'
   direction_mark     | '\u{200e}'
   direction_override | '\u{202e}'
+  braille_blank      | '\u{2800}'
   hangul_filler      | '\u{3164}'
   variation_selector | '\u{fe0f}'
   byte_order_mark    | '\u{feff}'
   tag                | '\u{e0041}'
+}
+
+test "a braille blank is spelled out wherever it's in a name, but other braille isn't" {
+  expect report_on(["\u{2800}a\u{2800}\u{2801}\u{2800}"])
+    .starts_with("0001-01-01T00:00:00Z  \\u\{2800}a\\u\{2800}\u{2801}\\u\{2800}  allowed\n")
 }
 
 type Piece = invisible(Invisible) | like_an_escape | other(Char)
