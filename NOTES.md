@@ -51,7 +51,8 @@ owner has to say whether the later showings count against an earlier one, and wh
   `Banner` isn't `banner`, and names that differ by an invisible mark are different ads. A line with no
   name is a showing of the ad called `ad`.
 - In a report, each control or invisible character of a name is spelled out, as in `banner\u{200e}`,
-  and a backslash is doubled. That includes the joiners in some emoji and in Persian.
+  and a backslash is doubled. That includes the joiners in some emoji and in Persian, and the braille
+  blank U+2800.
 - A name that's wider than 80 columns is printed in full, but the other rows aren't lined up with it.
 - Blank lines are skipped. Any Unicode space, such as a no-break space, separates a line's words.
 - Lines end with LF or CR LF. Any other line break between two words, such as a lone CR or U+2028, is

@@ -9,10 +9,16 @@ import ./syntax
 
 type Row = (Text, Text, Text)
 
+// Unicode counts this as a visible symbol, but it has no dots.
+const braille_blank: Char = '\u{2800}'
+
 // The name has no backslash, and no control or invisible character.
 spec fn is_plain(ad: Ad) -> Bool {
   every char in ad.name.chars {
-    char != '\\' and not char.is_unsafe_to_print() and not unicode.is_default_ignorable(char)
+    char != '\\'
+      and char != '\u{2800}'
+      and not char.is_unsafe_to_print()
+      and not unicode.is_default_ignorable(char)
   }
 }
 
@@ -26,7 +32,9 @@ fn printed_name(ad: Ad) -> Text {
 
     if char == '\\' {
       printed.add(`\\`)
-    } else if char.is_unsafe_to_print() or unicode.is_default_ignorable(char) {
+    } else if char.is_unsafe_to_print()
+        or unicode.is_default_ignorable(char)
+        or char == braille_blank {
       printed.add("\\u\{{Int(char).hex(1)}}")
     } else {
       printed.push_char(char)
