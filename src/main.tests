@@ -912,3 +912,14 @@ test "one spelling is printed as it's written, and a trailing blank is shown" wi
     expect run_command("replay 1/1h", input: input) == prints(expected)
   })
 }
+
+test "a pasted cap string is read as if its spaces were plain" with scenarios {
+  pasted = "1/1h,\u{a0}2\u{202f}/\u{3000}day\u{a0}@\u{2009}campaign\u{a0},3/day"
+  command = each("explain", "simplify", "replay")
+  with_tool(() => {
+    ran = run_command("{command} '{pasted}'", input: morning)
+    expect ran.exit_code == 0
+    expect ran == run_command("{command} 1/1h,2/day@campaign,3/day", input: morning)
+    expect run_command("simplify '{pasted}'") == prints("1/1h,2/day@campaign")
+  })
+}

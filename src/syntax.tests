@@ -59,3 +59,29 @@ test "a damaged string is refused, or reads as caps that can be written" (at: u8
   parsed = parse(chars.map(char => "{char}").join("")) catch _ { return }
   expect parse(format(parsed)) == parsed
 }
+
+// Every character that has Unicode's property White_Space.
+const spaces = "\t\n\u{b}\u{c}\r \u{85}\u{a0}\u{1680}\u{2000}\u{2001}\u{2002}\u{2003}\u{2004}"
+  + "\u{2005}\u{2006}\u{2007}\u{2008}\u{2009}\u{200a}\u{2028}\u{2029}\u{202f}\u{205f}\u{3000}"
+
+test "any Unicode space is ignored beside punctuation or at an end, and refused elsewhere" {
+  text = "12/30m@ad,5/day@campaign,7/week"
+  at = each(0..=text.size)
+  is_between = at == 0 or at == text.size or "/@,".has(text[at - 1]) or "/@,".has(text[at])
+  for space in spaces.chars {
+    spaced = "{text[..at]}{space}{text[at..]}"
+    if is_between {
+      expect parse(spaced) == parse(text)
+    } else {
+      expect parse(spaced) fails InvalidCap { .. }
+    }
+  }
+}
+
+test "a mistake is quoted without the spaces around it" {
+  expect parse("2/1h,\u{a0} 5/dya\u{3000}") fails InvalidCap {
+    position: 2,
+    written: "5/dya",
+    problem: :bad_window,
+  }
+}
