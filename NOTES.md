@@ -29,8 +29,10 @@ owner has to say whether the later showings count against an earlier one, and wh
 10. No report counts two spellings of a name that are the same in NFC as different ads.
 
 ## Other rules
-- Spaces around a cap's count, window and scope are ignored. Letters are lower case, so that `1M`
-  isn't taken for a month, and a sliding window has one unit: `90m`, not `1h30m`.
+- Any Unicode space around a cap's count, window or scope is ignored, and one inside them is refused.
+  A zero-width space, U+200B, isn't a space to Unicode, so it's refused too.
+- In a cap, letters are lower case, so that `1M` isn't taken for a month, and a sliding window has one
+  unit: `90m`, not `1h30m`.
 - An empty string, or an empty cap between commas, is refused.
 - A count can be from 1 to 2^63 - 1, so 0 is refused. A sliding window can be up to a billion days.
 - A campaign may have any number of ads, so caps on each ad never guarantee a cap on the campaign.

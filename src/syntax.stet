@@ -1,4 +1,5 @@
 // Reads and writes cap strings, such as "2/1h,5/day@campaign".
+import unicode
 import ./caps { Cap, Count, Length, Period, Scope, Window }
 
 part proofs/syntax
@@ -52,9 +53,9 @@ fn parse_cap(text: Str) -> Cap {
   (count, some(rest)) = text.cut('/') else fail Problem.not_a_cap
   (window, scope) = rest.cut('@')
   Cap {
-    count: parse_count(count.trim()),
-    window: parse_window(window.trim()),
-    scope: Scope.from_name(scope?.trim() else "ad") else fail Problem.bad_scope,
+    count: parse_count(unicode.trim(count)),
+    window: parse_window(unicode.trim(window)),
+    scope: Scope.from_name(unicode.trim(scope else "ad")) else fail Problem.bad_scope,
   }
 }
 
@@ -72,7 +73,7 @@ pub fn parse(text: Str) -> List<Cap> {
     invariant parsed.size == at
     invariant every i in 0..at { spells(pieces[i], parsed[i]) }
 
-    written = part.trim()
+    written = unicode.trim(part)
     cap = parse_cap(written) catch problem {
       fail InvalidCap { position: at + 1, written, problem }
     }

@@ -14,15 +14,15 @@ proof fn window_reads_back(window: Window) {
   claim is_word(format_window(window)) and parse_window(format_window(window)) == window
 }
 
-proof fn word_is_trimmed(text: [u8]) {
+proof fn word_is_trimmed(text: Str) {
   require is_word(text)
-  claim text.trim() == text and not text.has('/') and not text.has('@') and not text.has(',')
+  claim unicode.trim(text) == text and not text.has('/') and not text.has('@') and not text.has(',')
 }
 
 proof fn cap_reads_back(cap: Cap) {
   claim parse_cap(format_cap(cap)) == cap
   claim spells(format_cap(cap), cap)
-  claim format_cap(cap).trim() == format_cap(cap) and not format_cap(cap).has(',')
+  claim unicode.trim(format_cap(cap)) == format_cap(cap) and not format_cap(cap).has(',')
 
   count = "{cap.count}"
   window = format_window(cap.window)
@@ -40,7 +40,7 @@ proof fn cap_reads_back(cap: Cap) {
 
 // `parse` reads this piece of a string as this cap.
 spec fn spells(piece: [u8], cap: Cap) -> Bool {
-  piece.utf8() is some(text) and parse_cap(text.trim()) returns parsed and parsed == cap
+  piece.utf8() is some(text) and parse_cap(unicode.trim(text)) returns parsed and parsed == cap
 }
 
 spec fn spell(pieces: [[u8]], all_caps: [Cap]) -> Bool {
