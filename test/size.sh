@@ -24,6 +24,17 @@ grep -qx '300000 allowed, 700000 refused' out
 grep -qx 'Earliest next showing, as of 2027-01-31T23:59:59-05:00:' out
 [ "$(grep -c ' 2027-02-01T00:00:00-05:00  set by 300000/month@campaign$' out)" -eq 50001 ]
 
+# A million ads whose names aren't in NFC, and then one more line that respells the first.
+awk 'BEGIN { for (n = 0; n < 1000000; n++) printf "2027-01-06T09:00 cafe\314\201%d\n", n }' > times
+"$PROGRAM" replay 1/1h times > out
+grep -qx '1000000 allowed, 0 refused' out
+printf '2027-01-06T09:00 caf\303\2510\n' >> times
+code=0
+"$PROGRAM" replay 1/1h times > out 2> err || code=$?
+[ "$code" = 1 ]
+[ ! -s out ]
+grep -qx 'freqcap: line 1000001: .* another spelling .* on line 1' err
+
 # One name of 10,000 letters among 10,000 short ones. That's 200 KB, and each row needs about 70 bytes.
 awk 'BEGIN {
   printf "2027-01-06T09:00 "
