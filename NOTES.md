@@ -1,15 +1,7 @@
 # Notes
 
 ## Open questions about the spec
-**What should `--as-of` answer if an allowed showing is listed after TIME?** The ticket doesn't say.
-For now that TIME is refused, with 2, since an answer can break rule 1 or rule 4:
-- Under `1/1h`, with 09:00 allowed, "at once" as of 08:30 offers two showings in an hour. But 10:00
-  isn't exact, since no cap is full at 08:30, and a line added there would be allowed.
-- Under `1/1h,2/day`, with 09:00 and 10:00 allowed, the first room after 09:30 is at midnight, but
-  neither cap is full all the way until then.
-
-This also refuses a TIME in a gap that's wide enough for one more showing. To answer for any TIME, the
-owner has to say whether the later showings count against an earlier one, and which cap to name.
+None.
 
 ## Rules that must always hold
 1. A viewer never sees an ad more often than any cap allows, on the campaign's calendar.
@@ -49,9 +41,9 @@ owner has to say whether the later showings count against an earlier one, and wh
 - A listed time that the zone's clock skips or shows twice is refused unless it has an offset. The
   offset needn't be one that the zone uses.
 - After the year 9999, a zone keeps its last offset, even if that's summer time.
-- An ad's name is one word that doesn't begin with `+`, `-` or `#`, and is compared byte for byte. So
-  `Banner` isn't `banner`, and names that differ by an invisible mark are different ads. A line with no
-  name is a showing of the ad called `ad`.
+- An ad's name is one word that doesn't begin with `+`, `-` or `#`, or hold a time. Names that differ in
+  NFC are different ads, so `Banner` isn't `banner`, and an invisible mark makes another ad. A line with
+  no name is a showing of the ad called `ad`.
 - In a report, each control or invisible character of a name is spelled out, as in `banner\u{200e}`,
   and a backslash is doubled. That includes the joiners in some emoji and in Persian, and the braille
   blank U+2800.
@@ -66,8 +58,9 @@ owner has to say whether the later showings count against an earlier one, and wh
   number of them may be allowed.
 - Without `--as-of`, the next showing is worked out from the latest listed time, even if that showing
   was refused. If no cap is full then, the answer is that same second, and no cap is named.
-- `--as-of` may be before showings that were refused, or in the same second as the last allowed one,
-  which then counts.
+- An `--as-of` before the last allowed showing exits with 2, even in a gap that's wide enough for one
+  more, since an answer could break rule 1 or rule 4. It may be before showings that were refused, or
+  in the same second as the last allowed one, which then counts.
 - An `--as-of` that can't be read exits with 2 before the caps are read, even if the list is empty.
 - When `explain` says that one cap guarantees another, it names the first in the standard form that's
   enough by itself. In a zone or with `month`, it may miss one for a window longer than 31 days.

@@ -6,7 +6,8 @@ them, removes those that the others guarantee, and says which of a list of showi
 Build it with `stet release -o out/freqcap`, and put `out` on your PATH.
 
 ## Cap strings
-Caps are separated by commas. Each is `COUNT/WINDOW` or `COUNT/WINDOW@SCOPE`.
+Caps are separated by commas. Each is `COUNT/WINDOW` or `COUNT/WINDOW@SCOPE`. Spaces around those
+parts are ignored, including no-break spaces and Unicode's others.
 
 | Part | Meaning |
 |-|-|
@@ -99,6 +100,9 @@ In a zone:
   Listed times are in the years 2000 to 9999.
 - Each time is printed with the offset in force at that second.
 
+**`EST` and `MST` have no summer time.** That's IANA's meaning: they stay at -05:00 and -07:00 all year.
+Use a city's name, such as `America/New_York` or `America/Denver`.
+
 **The zone rules are IANA's release 2026f, from 2026.** They're built into the program, so a later
 change of law isn't known until it's rebuilt with a Stet that has newer ones.
 
@@ -190,6 +194,7 @@ Besides what's named above:
 - Other spellings of a cap, such as with spaces or leading zeros, and that bad caps and times are
   refused.
 - Times without seconds, at every minute of a day, and waits that end after the year 9999.
+- That a repeated option is refused, and that joining lists loses no showing outside a comment.
 - That a replay's report grows no faster than its list.
 - The wording and layout of the reports, their totals, the command line and the exit codes. The whole
   output of `replay` is compared with a separate model's, src/replay_model.tests, on generated caps,

@@ -1,4 +1,5 @@
 # Reviews
+The owner has since settled the ten questions below. README.md and NOTES.md have the rules as they stand.
 
 ## 2027-01-06, after `--as-of` was added
 **No bug was found.**
