@@ -171,7 +171,8 @@ Two jobs around them are only tested:
   can't be read, a name that begins with `+`, `-` or `#` or holds a time, or a third word before its
   comment, and only then. Finding a time in a name is only tested.
 - No two ads in a list that's accepted have names that are the same in NFC. A name is refused as
-  another spelling only if an earlier showing's is one. The line numbers in that message are only tested.
+  another spelling only if an earlier showing's name has other bytes and the same NFC. The line numbers
+  in that message are only tested.
 - A time that's written with its seconds is read as that second on the campaign's clock. In a zone, a
   time before 2000 is refused, and one without an offset is accepted just when the clock shows it once.
 - A time up to the year 9999 is printed with the right date and time of day. Listed again with the
