@@ -33,7 +33,7 @@ parts are ignored, including no-break spaces and Unicode's others.
     1/10m,3/1h
 
 `replay` reads one viewer's showings from a file or standard input. Each line has a time and,
-optionally, an ad's name.
+optionally, an ad's name. The caps are used as written, even if some are redundant.
 
     $ printf '2027-01-06T%s\n' '22:00 banner' '22:20:30 banner' '22:45 banner' '22:50 video' |
         freqcap replay 2/1h,3/day@campaign
@@ -49,8 +49,9 @@ optionally, an ad's name.
     video         2027-01-07T00:00:00Z  set by 3/day@campaign
     any other ad  2027-01-07T00:00:00Z  set by 3/day@campaign
 
-The next showings are worked out from the latest listed time, unless you choose another with
-`--as-of TIME`. TIME is written like a listed time, but isn't a showing, and changes no verdict.
+The next showings are worked out from the latest listed time, even if that showing was refused,
+unless you choose another with `--as-of TIME`. TIME is written like a listed time, but isn't a
+showing, and changes no verdict.
 
     $ printf '2027-01-06T%s\n' '09:45 banner' '09:50 video' |
         freqcap replay 1/30m --as-of 2027-01-06T10:15
@@ -64,7 +65,16 @@ The next showings are worked out from the latest listed time, unless you choose 
     video         2027-01-06T10:20:00Z  set by 1/30m
     any other ad  2027-01-06T10:15:00Z  at once, as no cap is full
 
-TIME can't be before the last allowed showing. To ask about an earlier time, leave the later lines out.
+TIME can't be before the last allowed showing, even in a gap that looks wide enough for one more,
+since a showing there could put a later one over a cap. It may be before showings that were refused,
+or in the same second as the last allowed one, which then counts. To ask about an earlier time, leave
+the later lines out.
+
+The list needn't be sorted, and blank lines are skipped. A time may leave out its seconds, but can't
+have a fraction of one. It has to be in the years 1 to 9999 on the campaign's clock.
+
+A name is one word that doesn't begin with `+`, `-` or `#`. A line with no name is a showing of the ad
+called `ad`. Capitals and invisible marks matter, so `Banner` and `banner` are different ads.
 
 **A line's second word is a name,** even if it's `PM`, `Z` or `UTC`. So `2027-01-06T09:00 PM` is a
 showing at nine in the morning, of an ad called `PM`. Use the 24-hour clock, and join `Z` or an offset
@@ -85,13 +95,13 @@ normal form NFC. Other look-alikes, such as Latin and Cyrillic `a`, are still di
 An option can be given only once, even with the same value.
 
 The exit code is 0 even if showings were refused. It's 1 for a bad cap or line, 2 for a wrong
-command line, an `--as-of` that can't be used or an unreadable file, and 3 if the output couldn't be
-written.
+command line, an unknown zone, an `--as-of` that can't be used or an unreadable file, and 3 if the
+output couldn't be written.
 
 ## Clocks and zones
 The campaign's clock is UTC, unless you choose another. All three commands take `--zone NAME`, with an
 IANA name such as `America/New_York`. `replay` can instead take a fixed offset, such as
-`--utc-offset -05:00`. A listed time that ends with `Z` or an offset is converted to that clock.
+`--utc-offset -05:00`, but not both. A listed time that ends with `Z` or an offset is converted to that clock.
 
 In a zone:
 - A day begins when the clock first shows that date, so at 01:00 if midnight is skipped. Sliding

@@ -142,7 +142,8 @@ fn replay_report(text: Str, options: Replay, calendar: Calendar) -> Text {
   as_of = read_as_of(options, calendar)
   replayed = ledger.replay(calendar, read_caps(text), read_showings(options, calendar))
 
-  // One more showing before an allowed one could break a cap that isn't full yet. See NOTES.md.
+  // One more showing before an allowed one could break a cap that isn't full yet, so an answer
+  // could go against rule 1 or rule 3 in NOTES.md.
   if options.as_of is some(written)
       and as_of is some(time)
       and replayed.allowed_after(time) is some(last) {
