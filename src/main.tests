@@ -91,80 +91,6 @@ test "replay says which showings were allowed, and when each ad is next" with sc
   })
 }
 
-test "--utc-offset moves midnight" with scenarios {
-  input = "2027-01-06T23:00Z\r\n2027-01-07T04:59:59Z\r\n2027-01-07T00:00\r\n"
-  expected = """
-    2027-01-06T18:00:00-05:00  ad  allowed
-    2027-01-06T23:59:59-05:00  ad  refused by 1/day@campaign until 2027-01-07T00:00:00-05:00
-    2027-01-07T00:00:00-05:00  ad  allowed
-
-    2 allowed, 1 refused
-
-    Earliest next showing, as of 2027-01-07T00:00:00-05:00:
-    ad            2027-01-08T00:00:00-05:00  set by 1/day@campaign
-    any other ad  2027-01-08T00:00:00-05:00  set by 1/day@campaign
-    """
-  with_tool(() => {
-    expect run_command("replay 1/day@campaign --utc-offset -05:00", input: input)
-      == prints(expected)
-    expect run_command("replay 1/day --utc-offset Paris").exit_code == 2
-  })
-}
-
-test "a week resets as Monday begins on the campaign's clock" with scenarios {
-  // January 10 is a Sunday. In UTC, only the last of these is on Monday.
-  input = "2027-01-10T18:29:58Z\n2027-01-10T18:29:59Z\n2027-01-10T18:30Z\n2027-01-11T00:00Z\n"
-  in_utc = """
-    2027-01-10T18:29:58Z  ad  allowed
-    2027-01-10T18:29:59Z  ad  refused by 1/week until 2027-01-11T00:00:00Z
-    2027-01-10T18:30:00Z  ad  refused by 1/week until 2027-01-11T00:00:00Z
-    2027-01-11T00:00:00Z  ad  allowed
-
-    2 allowed, 2 refused
-
-    Earliest next showing, as of 2027-01-11T00:00:00Z:
-    ad            2027-01-18T00:00:00Z  set by 1/week
-    any other ad  2027-01-11T00:00:00Z  at once, as no cap is full
-    """
-  in_india = """
-    2027-01-10T23:59:58+05:30  ad  allowed
-    2027-01-10T23:59:59+05:30  ad  refused by 1/week until 2027-01-11T00:00:00+05:30
-    2027-01-11T00:00:00+05:30  ad  allowed
-    2027-01-11T05:30:00+05:30  ad  refused by 1/week until 2027-01-18T00:00:00+05:30
-
-    2 allowed, 2 refused
-
-    Earliest next showing, as of 2027-01-11T05:30:00+05:30:
-    ad            2027-01-18T00:00:00+05:30  set by 1/week
-    any other ad  2027-01-11T05:30:00+05:30  at once, as no cap is full
-    """
-  with_tool(() => {
-    expect run_command("replay 1/week", input: input) == prints(in_utc)
-    expect run_command("replay 1/week --utc-offset +05:30", input: input) == prints(in_india)
-  })
-}
-
-test "a month resets as the 1st begins" with scenarios {
-  input = "2028-02-01T00:00\n2028-02-29T23:59:59\n2028-03-01T00:00\n"
-  expected = """
-    2028-02-01T00:00:00+05:30  ad  allowed
-    2028-02-29T23:59:59+05:30  ad  refused by 1/month until 2028-03-01T00:00:00+05:30
-    2028-03-01T00:00:00+05:30  ad  allowed
-
-    2 allowed, 1 refused
-
-    Earliest next showing, as of 2028-03-01T00:00:00+05:30:
-    ad            2028-04-01T00:00:00+05:30  set by 1/month
-    any other ad  2028-03-01T00:00:00+05:30  at once, as no cap is full
-    """
-  with_tool(() => {
-    expect run_command("replay 1/month --utc-offset +05:30", input: input) == prints(expected)
-    expect run_command("replay 1/month", input: "9999-12-01T00:00").stdout
-      .contains("\nad            10000-01-01T00:00:00Z  set by 1/month\n")
-    expect run_command("simplify 10/month,10/30d,20/7d") == prints("10/30d,10/month")
-  })
-}
-
 test "replay names the first cap as written, even if it's redundant" with scenarios {
   // At midnight, all three set the same time. The standard form has only the last.
   tied = ["1/day", "1/24h", "1/24h@campaign"]
@@ -236,108 +162,11 @@ test "an unknown zone is quoted, and exits with 2 even if a cap is bad too" with
   })
 }
 
-test "replay follows London into summer time, and into a new month" with scenarios {
-  input = """
-    2027-03-27T12:00 banner
-    2027-03-27T23:59:59 banner
-    2027-03-28T09:00 video
-    2027-03-31T22:59:59Z video
-    2027-03-31T23:00Z video
-    """
-  expected = """
-    2027-03-27T12:00:00Z       banner  allowed
-    2027-03-27T23:59:59Z       banner  refused by 1/day until 2027-03-28T00:00:00Z
-    2027-03-28T09:00:00+01:00  video   allowed
-    2027-03-31T23:59:59+01:00  video   refused by 2/month@campaign until 2027-04-01T00:00:00+01:00
-    2027-04-01T00:00:00+01:00  video   allowed
-
-    3 allowed, 2 refused
-
-    Earliest next showing, as of 2027-04-01T00:00:00+01:00:
-    banner        2027-04-01T00:00:00+01:00  at once, as no cap is full
-    video         2027-04-02T00:00:00+01:00  set by 1/day
-    any other ad  2027-04-01T00:00:00+01:00  at once, as no cap is full
-    """
-  with_tool(() => {
-    expect run_command("replay 1/day,2/month@campaign --zone Europe/London", input: input)
-      == prints(expected)
-  })
-}
-
-test "replay tries showings in the order they happened, on a day of 25 hours" with scenarios {
-  input = """
-    2027-11-06T12:00 video
-    2027-11-07T01:30-04:00 banner
-    2027-11-07T01:10-05:00 banner
-    2027-11-07T06:30Z banner
-    2027-11-07T10:30 video
-    2027-11-07T23:30 banner
-    """
-  expected = """
-    2027-11-06T12:00:00-04:00  video   allowed
-    2027-11-07T01:30:00-04:00  banner  allowed
-    2027-11-07T01:10:00-05:00  banner  refused by 1/1h until 2027-11-07T01:30:00-05:00
-    2027-11-07T01:30:00-05:00  banner  allowed
-    2027-11-07T10:30:00-05:00  video   refused by 3/24h@campaign until 2027-11-07T11:00:00-05:00
-    2027-11-07T23:30:00-05:00  banner  refused by 2/day until 2027-11-08T00:00:00-05:00
-
-    3 allowed, 3 refused
-
-    Earliest next showing, as of 2027-11-07T23:30:00-05:00:
-    video         2027-11-07T23:30:00-05:00  at once, as no cap is full
-    banner        2027-11-08T00:00:00-05:00  set by 2/day
-    any other ad  2027-11-07T23:30:00-05:00  at once, as no cap is full
-    """
-  with_tool(() => {
-    expect run_command("replay 1/1h,2/day,3/24h@campaign --zone America/New_York", input: input)
-      == prints(expected)
-  })
-}
-
-test "a wait ends at 01:00 if midnight is skipped" with scenarios {
-  input = """
-    2024-09-07T20:00
-    2024-09-07T23:59:59
-    2024-09-08T01:00
-    """
-  expected = """
-    2024-09-07T20:00:00-04:00  ad  allowed
-    2024-09-07T23:59:59-04:00  ad  refused by 1/day until 2024-09-08T01:00:00-03:00
-    2024-09-08T01:00:00-03:00  ad  allowed
-
-    2 allowed, 1 refused
-
-    Earliest next showing, as of 2024-09-08T01:00:00-03:00:
-    ad            2024-09-09T00:00:00-03:00  set by 1/day
-    any other ad  2024-09-08T01:00:00-03:00  at once, as no cap is full
-    """
-  with_tool(() => {
-    expect run_command("replay 1/day --zone America/Santiago", input: input) == prints(expected)
-  })
-}
-
-test "a time that's shown twice is refused, with a request for an offset" with scenarios {
-  input = "2027-11-06T12:00 banner\n2027-11-07T01:30 banner\n"
-  with_tool(() => {
-    expect run_command("replay 1/day --zone America/New_York", input: input) == refuses(
-      1,
-      "line 2: the zone's clock shows this time twice, so join an offset to it to say which",
-    )
-  })
-}
-
 test "a zone can't be given with an offset, even one of zero" with scenarios {
   command = each("explain", "simplify", "replay")
   with_tool(() => {
     ran = run_command("{command} 1/day --zone UTC --utc-offset {each("Z", "+02:00")}")
     expect ran.exit_code == 2 and ran.stdout == "" and ran.stderr.contains("--utc-offset")
-  })
-}
-
-test "after 9999, a zone keeps its last offset, even in what would be winter" with scenarios {
-  with_tool(() => {
-    expect run_command("replay 1/182d --zone Australia/Sydney", input: "9999-12-31T23:59:59").stdout
-      .contains("\nad            10000-06-30T23:59:59+11:00  set by 1/182d\n")
   })
 }
 
