@@ -145,3 +145,24 @@ test "--as-of can't be before an allowed showing, but can be before a refused on
       == refuses(2, "--as-of \"{too_early}\": {reason}")
   })
 }
+
+test "in summer time, --as-of can be at the last allowed showing, but no earlier" with scenarios {
+  input = "2027-07-07T09:00 banner\n2027-07-07T09:40 banner\n"
+  command = "replay 1/1h --zone Europe/Paris --as-of"
+  reason = "it can't be before the last allowed showing, at 2027-07-07T09:00:00+02:00"
+  expected = """
+    2027-07-07T09:00:00+02:00  banner  allowed
+    2027-07-07T09:40:00+02:00  banner  refused by 1/1h until 2027-07-07T10:00:00+02:00
+
+    1 allowed, 1 refused
+
+    Earliest next showing, as of 2027-07-07T09:00:00+02:00:
+    banner        2027-07-07T10:00:00+02:00  set by 1/1h
+    any other ad  2027-07-07T09:00:00+02:00  at once, as no cap is full
+    """
+  with_tool(() => {
+    expect run_command("{command} 2027-07-07T07:00Z", input: input) == prints(expected)
+    expect run_command("{command} 2027-07-07T06:59:59Z", input: input)
+      == refuses(2, "--as-of \"2027-07-07T06:59:59Z\": {reason}")
+  })
+}

@@ -61,9 +61,44 @@ test "explain says when it takes several caps to guarantee one" with scenarios {
   })
 }
 
+test "explain gives each kind of reason in one report" with scenarios {
+  expected = """
+    4/70m            at most 4 showings of each ad in any 70 minutes
+                     redundant: the remaining caps together guarantee it
+    1/10m            at most 1 showing of each ad in any 10 minutes
+    3/1h             at most 3 showings of each ad in any 1 hour
+    1/10m            at most 1 showing of each ad in any 10 minutes
+                     redundant: it repeats an earlier cap
+    9/week@campaign  at most 9 showings across the campaign per week, resetting at midnight as Monday begins
+    9/day            at most 9 showings of each ad per day, resetting at midnight
+                     redundant: 9/week@campaign guarantees it
+
+    Standard form: 1/10m,3/1h,9/week@campaign
+    """
+  with_tool(() => {
+    expect run_command("explain 4/70m,1/600s,3/1h,1/10m@ad,9/week@campaign,9/day")
+      == prints(expected)
+  })
+}
+
 test "simplify prints only the standard form" with scenarios {
   with_tool(() => {
     expect run_command("simplify 5/day@campaign,6/day,2/60m") == prints("2/1h,5/day@campaign")
+  })
+}
+
+test "simplify combines days and weeks to remove a monthly cap" with scenarios {
+  with_tool(() => {
+    expect run_command("simplify 25/month,5/week,1/day") == prints("1/day,5/week")
+  })
+}
+
+test "a count above 1,000 may stay without a zone, though it goes in one" with scenarios {
+  command = "simplify 42/24h@campaign,1302/31d,1/30m@campaign,40/23h@campaign"
+  with_tool(() => {
+    expect run_command(command) == prints("1302/31d,1/30m@campaign,40/23h@campaign")
+    expect run_command("{command} --zone America/New_York")
+      == prints("1/30m@campaign,40/23h@campaign")
   })
 }
 

@@ -1,5 +1,5 @@
 // Replays on the campaign's clock: when windows reset, and how times are read and printed.
-import server/scenarios { run_command }
+import server/scenarios { run_command, write_file }
 import ../main { prints, refuses, with_tool }
 
 // Fixed offsets
@@ -54,6 +54,31 @@ test "a week resets as Monday begins on the campaign's clock" with scenarios {
   with_tool(() => {
     expect run_command("replay 1/week", input: input) == prints(in_utc)
     expect run_command("replay 1/week --utc-offset +05:30", input: input) == prints(in_india)
+  })
+}
+
+test "a campaign's week resets on its clock, however the list is ordered" with scenarios {
+  times = "2027-01-11T00:00 video\r\n2027-01-10T23:00 video\r\n2027-01-10T23:00 banner\r\n"
+    + "2027-01-10T23:00 skin\r\n2027-01-11T04:59:59Z video\r\n"
+  expected = """
+    2027-01-10T23:00:00-05:00  video   allowed
+    2027-01-10T23:00:00-05:00  banner  allowed
+    2027-01-10T23:00:00-05:00  skin    refused by 2/week@campaign until 2027-01-11T00:00:00-05:00
+    2027-01-10T23:59:59-05:00  video   refused by 1/1h until 2027-01-11T00:00:00-05:00
+    2027-01-11T00:00:00-05:00  video   allowed
+
+    3 allowed, 2 refused
+
+    Earliest next showing, as of 2027-01-11T00:00:00-05:00:
+    video         2027-01-11T01:00:00-05:00  set by 1/1h
+    banner        2027-01-11T00:00:00-05:00  at once, as no cap is full
+    skin          2027-01-11T00:00:00-05:00  at once, as no cap is full
+    any other ad  2027-01-11T00:00:00-05:00  at once, as no cap is full
+    """
+  with_tool(() => {
+    write_file("times.txt", times)
+    expect run_command("replay 1/1h,2/week@campaign times.txt --utc-offset -05:00")
+      == prints(expected)
   })
 }
 

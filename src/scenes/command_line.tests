@@ -30,6 +30,13 @@ test "a zone can't be given with an offset, even one of zero" with scenarios {
   })
 }
 
+test "a zone with an offset is refused before the caps are read" with scenarios {
+  with_tool(() => {
+    ran = run_command("replay 5/day@site --zone UTC --utc-offset Z")
+    expect ran.exit_code == 2 and ran.stdout == "" and ran.stderr.contains("together")
+  })
+}
+
 test "only replay takes --as-of" with scenarios {
   with_tool(() => {
     expect run_command("replay --help").stdout.contains("--as-of TIME")

@@ -42,6 +42,13 @@ test "every kind of bad line stops the replay with 1" with scenarios {
   })
 }
 
+test "a line with several faults gets one message" with scenarios {
+  with_tool(() => {
+    expect run_command("replay 1/1h", input: "2027-01-06T09:00 -05:00 a2027-01-06T09:10 #1\n")
+      == refuses(1, "line 1: an ad's name can't begin with #, and a comment needs a space after it")
+  })
+}
+
 // Comments
 
 test "a numbered ad isn't taken for a comment" with scenarios {
