@@ -1,4 +1,5 @@
-// What a cap is. src/meaning.stet says what it takes to obey one.
+// The types that the whole program shares: times, caps, ads and showings. src/meaning.stet says
+// what it takes to obey a cap.
 
 pub const day_seconds = 86_400
 pub const week_seconds = 604_800
@@ -17,7 +18,7 @@ pub type Time = Int where 0 <= it < 3_652_059 * day_seconds
 pub type Second = Int where 0 <= it <= 1 << 60
 
 // The most and the least that each can last, if the clock doesn't change.
-pub table Period | length: Length   | shortest: Length {
+pub table Period | longest: Length  | shortest: Length {
   day            | day_seconds      | day_seconds
   week           | week_seconds     | week_seconds
   month          | 31 * day_seconds | 28 * day_seconds
@@ -33,10 +34,10 @@ pub data Cap { count: Count, window: Window, scope: Scope }
 pub data Ad { name: Text }
 pub data Showing { time: Time, ad: Ad }
 
-// A resetting window may last more or less than this.
+// A resetting window is taken at its longest usual length, and may last more or less than that.
 pub fn Window.length(self) -> Length {
   match self {
     :sliding(length) => length
-    :calendar(period) => period.length
+    :calendar(period) => period.longest
   }
 }

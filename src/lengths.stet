@@ -38,7 +38,7 @@ fn measure(calendar: Calendar, period: Period) -> Spread {
   claim describes(result, calendar, period)
 
   // Only a period that a change of offset touches can have an unusual length.
-  var longest: Length = period.length, loss: Size = 0, short_starts = List<Start>()
+  var longest: Length = period.longest, loss: Size = 0, short_starts = List<Start>()
   for at, era in calendar.eras {
     // The periods on both sides of each change so far have been measured.
     invariant every done in calendar.eras[..at] {

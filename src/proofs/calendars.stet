@@ -62,7 +62,7 @@ pub proof fn untouched_period_is_usual(calendar: Calendar, period: Period, at: I
 
   require every era in calendar.eras { era.until < start or expiry < era.until }
 
-  claim period.shortest <= expiry - start <= period.length
+  claim period.shortest <= expiry - start <= period.longest
 
   number = period_of(calendar, period, at)
   months.months_are_in_order(number, number + 1)

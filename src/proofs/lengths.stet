@@ -50,7 +50,7 @@ proof fn changes_stand_for_all(
   loss: Int,
   short_starts: [Int],
 ) {
-  require longest >= period.length, loss >= 0
+  require longest >= period.longest, loss >= 0
   require every era in calendar.eras {
     is_noted(calendar, period, era.until - 1, longest, loss, short_starts)
       and is_noted(calendar, period, era.until, longest, loss, short_starts)
