@@ -107,15 +107,22 @@ test "each verdict and wait agrees with the model" (
   }
 }
 
+fn expect_same_waits_when_simplified(
+  calendar: Calendar,
+  small_caps: [SmallCap],
+  showings: [Showing],
+) {
+  all_caps = small_caps.map(small => small.cap())
+  kept = standard.simplify(calendar, all_caps)
+  expect replay(calendar, kept, showings).outcomes.map(outcome => outcome.wait?.until)
+    == replay(calendar, all_caps, showings).outcomes.map(outcome => outcome.wait?.until)
+}
+
 test "the standard form gives the same verdicts and waits" (
   small_caps: List<SmallCap>,
   gaps: List<(Gap, SmallAd)>,
 ) {
-  all_caps = small_caps.map(small => small.cap())
-  showings = showings_after(gaps)
-  expect replay(calendars.utc, standard.simplify(calendars.utc, all_caps), showings).outcomes
-      .map(outcome => outcome.wait?.until)
-    == replay(calendars.utc, all_caps, showings).outcomes.map(outcome => outcome.wait?.until)
+  expect_same_waits_when_simplified(calendars.utc, small_caps, showings_after(gaps))
 }
 
 test "in a zone, the standard form gives the same verdicts and waits across a change" (
@@ -131,8 +138,5 @@ test "in a zone, the standard form gives the same verdicts and waits across a ch
   calendar = calendar_of(name)
   shift = second_at(calendar, midnight) - 5 * day
   showings = showings_after(gaps).map(showing => Showing { ..showing, time: showing.time + shift })
-  all_caps = small_caps.map(small => small.cap())
-  kept = standard.simplify(calendar, all_caps)
-  expect replay(calendar, kept, showings).outcomes.map(outcome => outcome.wait?.until)
-    == replay(calendar, all_caps, showings).outcomes.map(outcome => outcome.wait?.until)
+  expect_same_waits_when_simplified(calendar, small_caps, showings)
 }

@@ -137,13 +137,13 @@ test "what must go still goes, with months and in zones" (near_caps: NearCaps) {
   kept = simplify(calendar, written)
   expect simplify(calendar, kept) == kept
 
-  // These are the caps among which nothing may stay that would go in UTC.
-  as_before = written.filter(
+  // These caps can all be combined here, so none of them may stay that would go in UTC.
+  combinable = written.filter(
     cap => cap.window is :sliding(_)
       or (calendar.eras.is_empty() and cap.window is not :calendar(:month))
   )
   for cap in kept {
     expect not written.any(other => other != cap and implication.implies(measured, other, cap))
-    if as_before.has(cap) { expect simplify(calendars.utc, as_before).has(cap) }
+    if combinable.has(cap) { expect simplify(calendars.utc, combinable).has(cap) }
   }
 }
