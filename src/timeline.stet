@@ -24,6 +24,7 @@ spec fn is_plain(ad: Ad) -> Bool {
 
 // Spells out the characters that can't be seen, so that they can't make two ads print the same.
 fn printed_name(ad: Ad) -> Text {
+  // Each row claims to hold this result, so a row has a plain name exactly.
   claim if is_plain(ad) { result == ad.name }
 
   var printed = ""
@@ -47,7 +48,6 @@ fn printed_name(ad: Ad) -> Text {
 fn verdict_row(outcome: Outcome, calendar: Calendar) -> Row {
   claim result.0 == clock.write(outcome.showing.time, calendar)
   claim result.1 == printed_name(outcome.showing.ad)
-  claim if is_plain(outcome.showing.ad) { result.1 == outcome.showing.ad.name }
   claim (result.2 == "allowed") == (outcome.wait is none)
   claim if outcome.wait is some(wait) {
     result.2 == "refused by {syntax.format_cap(wait.cap)} until {clock.write(wait.until, calendar)}"
@@ -75,7 +75,6 @@ spec fn is_earliest(second: Int, replayed: Ledger, ad: Ad, as_of: Time) -> Bool 
 fn next_row(replayed: Ledger, ad: Ad, as_of: Time) -> Row {
   proved require ledger.is_settled(replayed, as_of)
   claim result.0 == printed_name(ad)
-  claim if is_plain(ad) { result.0 == ad.name }
   claim any second: Second {
     is_earliest(second, replayed, ad, as_of) and result.1 == clock.write(second, replayed.calendar)
   }
