@@ -1,4 +1,7 @@
-// Decides whether some caps guarantee another.
+// Decides whether some caps guarantee another. `is_guaranteed` tries three methods in turn:
+// - `implies` takes one cap at a time, whatever the windows and counts.
+// - `sliding_caps_imply` combines the sliding caps, on any calendar.
+// - `weekly_caps_imply` combines resetting caps too, where one week can stand for all.
 import ./calendars { Calendar, expiry_of, reach, start_of }
 import ./caps {
   Ad, Cap, Count, Length, Period, Scope, Second, Showing, Window, max_length, week_seconds,
@@ -117,6 +120,14 @@ fn sliding_caps_imply(measured: Measured, sources: [Cap], target: Cap) -> Bool {
   true
 }
 
+// Whether one week can stand for all of this window's, which is what it takes to combine a cap with
+// resetting ones. That fails for `month`, and for every window if the clock changes.
+pub fn is_weekly(calendar: Calendar, window: Window) -> Bool {
+  claim result == repeats_weekly(calendar, window)
+
+  calendar.eras.is_empty() and window is not :calendar(:month)
+}
+
 // Tries the target's window at each second of a week, after which every reset repeats.
 fn imply_all_week(calendar: Calendar, sources: [Cap], target: Cap) -> Bool {
   require target.count <= max_combined_count
@@ -148,33 +159,57 @@ fn imply_all_week(calendar: Calendar, sources: [Cap], target: Cap) -> Bool {
   true
 }
 
+// Returns a cap that repeats each week and guarantees `target`, if there is one.
+fn weekly_stand_in(measured: Measured, target: Cap) -> Cap? {
+  claim if result is some(cap) {
+    repeats_weekly(measured.calendar, cap.window)
+      and cap.count == target.count
+      and cap.scope == target.scope
+      and guarantee(measured.calendar, [cap], target)
+  }
+
+  if is_weekly(measured.calendar, target.window) { return target }
+
+  // Months don't repeat each week, but each fits in a sliding window of 31 days.
+  wider = Cap { ..target, window: :sliding(measured.longest(target.window)) }
+  if not is_weekly(measured.calendar, wider.window) { return none }
+  if implies(measured, wider, target) { wider } else { none }
+}
+
+// Returns true if the caps among `sources` that repeat each week are enough.
+fn weekly_caps_imply(measured: Measured, sources: [Cap], target: Cap) -> Bool {
+  require target.count <= max_combined_count
+  proved require every source in sources { is_within(target.scope, source.scope) }
+  claim if result { guarantee(measured.calendar, sources, target) }
+
+  stand_in = weekly_stand_in(measured, target) else return false
+  weekly = sources.filter(source => is_weekly(measured.calendar, source.window))
+  imply_all_week(measured.calendar, weekly, stand_in)
+}
+
+// Returns true if it can combine some of `sources` to guarantee `target`.
+fn imply_together(measured: Measured, sources: [Cap], target: Cap) -> Bool {
+  claim if result {
+    guarantee(measured.calendar, sources, target) and not sources.is_empty()
+  }
+
+  if sources.is_empty() or target.count > max_combined_count { return false }
+
+  // A larger count than the target's can't be reached before the target is broken.
+  relevant =
+    sources.filter(source => covers(source.scope, target.scope) and source.count <= target.count)
+
+  // Sliding caps come first. Where they're only just enough, the search through a week would
+  // advance by a second at a time.
+  sliding_caps_imply(measured, relevant, target) or weekly_caps_imply(measured, relevant, target)
+}
+
 // Returns true if it can show that `sources` guarantee `target`.
 pub fn is_guaranteed(measured: Measured, sources: [Cap], target: Cap) -> Bool {
   claim if result {
     guarantee(measured.calendar, sources, target) and not sources.is_empty()
   }
 
-  if sources.is_empty() { return false }
-  if sources.any(source => implies(measured, source, target)) { return true }
-  if target.count > max_combined_count { return false }
-
-  // A larger count than the target's can't be reached before the target is broken.
-  relevant =
-    sources.filter(source => covers(source.scope, target.scope) and source.count <= target.count)
-
-  // Where sliding caps are only just enough, the test below would advance by a second at a time.
-  if sliding_caps_imply(measured, relevant, target) { return true }
-
-  // If the clock changes, one week can't stand for all, so resetting caps aren't combined.
-  calendar = measured.calendar
-  if not calendar.eras.is_empty() { return false }
-
-  // Months don't repeat each week. But each fits in 31 days, so that window can stand in for one.
-  weekly = relevant.filter(source => source.window is not :calendar(:month))
-  if target.window is :calendar(:month) {
-    wider = Cap { ..target, window: :sliding(target.window.length()) }
-    implies(measured, wider, target) and imply_all_week(calendar, weekly, wider)
-  } else {
-    imply_all_week(calendar, weekly, target)
-  }
+  sources.any(source => implies(measured, source, target))
+    or imply_together(measured, sources, target)
 }

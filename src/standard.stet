@@ -59,6 +59,26 @@ fn without_redundant(calendar: Calendar, all_caps: [Cap]) -> List<Cap> {
   kept
 }
 
+// Arranges the caps for `without_redundant`, which judges the last one first.
+//
+// The order matters because a cap can lose its evidence: what follows from one that has gone isn't
+// always shown to follow from those that replaced it. There are two orders, and neither will do
+// for all:
+// - With a month or a changing clock, not all caps can be combined, so that can happen at any
+//   count, and would keep caps that README.md says go. Only counts up to its own can guarantee a
+//   cap, so the largest is judged first, while all of its evidence is still there.
+// - Otherwise it only happens to a count above 1,000, which may stay, and the standard order is
+//   used. Going by count would be just as safe, but would change standard forms that users have.
+//
+// For example, 42/24h@campaign guarantees 1302/31d, and itself follows from 1/30m@campaign and
+// 40/23h@campaign. In UTC it goes first, so 1302/31d stays. In America/New_York both go.
+fn removal_order(calendar: Calendar, take sorted: List<Cap>) -> List<Cap> {
+  claim have_same_caps(result, old sorted)
+
+  if sorted.all(cap => implication.is_weekly(calendar, cap.window)) { return sorted }
+  sorted.sorted_by(cap => cap.count)
+}
+
 // Sorts the caps, and removes each one that the rest are shown to guarantee.
 pub fn simplify(calendar: Calendar, written: [Cap]) -> List<Cap> {
   claim every cap in result { written.has(cap) }
@@ -72,15 +92,8 @@ pub fn simplify(calendar: Calendar, written: [Cap]) -> List<Cap> {
     obeys_all(calendar, history, result) == obeys_all(calendar, history, written)
   }
 
-  sorted = sorted_without_repeats(written)
-  if calendar.eras.is_empty() and not sorted.any(cap => cap.window is :calendar(:month)) {
-    return without_redundant(calendar, sorted)
-  }
-
-  // With a month or a changing clock, not all caps can be combined. So what follows from a cap
-  // might not be shown to follow from those that replace it. Only counts up to its own can
-  // guarantee a cap, so trying the largest first leaves those there when it's judged.
-  sorted_without_repeats(without_redundant(calendar, sorted.sorted_by(cap => cap.count)))
+  candidates = removal_order(calendar, sorted_without_repeats(written))
+  sorted_without_repeats(without_redundant(calendar, candidates))
 }
 
 pub proof fn order_and_repeats_make_no_difference(calendar: Calendar, a: [Cap], b: [Cap]) {
