@@ -58,36 +58,42 @@ pub Offset is FromText {
 
 const offset_start = ascii_set("Z+-")
 
-// Reads a time such as 2027-01-06T09:30:00, whose seconds may be left out. If it ends with an
-// offset, it's converted to a clock with the offset `campaign`, and otherwise it's already on it.
-fn parse(text: Str, campaign: Offset) -> Time? {
+// A date and time of day, counted like a Time. It may be in the year 0, since an offset can bring
+// that into the year 1.
+type Reading = Int where -366 * day_seconds <= it < 3_652_059 * day_seconds
+
+// What a time's text says, before any calendar is consulted.
+data Written { reading: Reading, offset: Offset? }
+
+// Reads a time such as 2027-01-06T09:30:00, which may leave out its seconds or end with an offset.
+fn parse(text: Str) -> Written? {
   (date_text, some(rest)) = text.cut('T') else return none
   date = try time.Date.parse(date_text)
   offset_at = rest.find_in_or_end(offset_start)
-  written = if offset_at == rest.size { campaign } else { try parse_offset(rest[offset_at..]) }
+  offset: Offset? = if offset_at == rest.size { none } else { try parse_offset(rest[offset_at..]) }
 
   // Rounding a fraction of a second could change a verdict.
   if rest.has('.') { return none }
   of_day = try time.TimeOfDay.parse(rest[..offset_at])
 
   midnight = (date.day_number() + days_before_1970) * day_seconds
-  Time.of(midnight + of_day.ms_since_midnight() / 1000 + (campaign.minutes - written.minutes) * 60)
+  Written { reading: midnight + of_day.ms_since_midnight() / 1000, offset }
 }
 
 // A wait may end after the year 9999, where std's dates stop.
-fn format(second: Second, campaign: Offset) -> Text {
+fn format(reading: Second, offset: Offset) -> Text {
   claim every on: time.Date {
     every at: time.TimeOfDay {
-      if at.ms == 0 and second == second_at(on, at) {
-        result == written_as(on, at) + format_offset(campaign)
+      if at.ms == 0 and reading == second_at(on, at) {
+        result == written_as(on, at) + format_offset(offset)
       }
     }
   }
 
-  days = second / day_seconds
+  days = reading / day_seconds
   date = time.Date.from_day_number(days % days_in_400_years - days_before_1970)
   year = date.year + days / days_in_400_years * 400
-  of_day = second % day_seconds
+  of_day = reading % day_seconds
   prove every on: time.Date {
     if time.epoch_day(on) + 719_162 == days {
       on.year == year and on.month == date.month and on.day == date.day
@@ -109,22 +115,27 @@ fn format(second: Second, campaign: Offset) -> Text {
 
   "{year.zero_pad(4)}-{date.month.zero_pad(2)}-{date.day.zero_pad(2)}T"
     + "{(of_day / 3600).zero_pad(2)}:{(of_day / 60 % 60).zero_pad(2)}:{(of_day % 60).zero_pad(2)}"
-    + format_offset(campaign)
+    + format_offset(offset)
 }
 
 pub type Listed = at(Time) | invalid | skipped | twice
 
-fn has_offset(text: Str) -> Bool {
-  (_, some(rest)) = text.cut('T') else return false
-  rest.find_in_or_end(offset_start) < rest.size
+// With an offset, a time names one second, whichever offset the campaign's clock has then.
+spec fn is_converted(listed: Listed, reading: Int, offset: Offset, calendar: Calendar) -> Bool {
+  second = reading + (calendar.last_minutes - offset.minutes) * 60
+  if second < 0 or second >= 3_652_059 * 86_400 { return listed is :invalid }
+  if calendar.zone_name is not none and reading_of(calendar, second) < start_of_2000() {
+    return listed is :invalid
+  }
+
+  listed is :at(found) and found == second
 }
 
-// What a time means, if `parse` reads it as `given`.
-spec fn is_meant(listed: Listed, given: Time, is_offset_given: Bool, calendar: Calendar) -> Bool {
-  if calendar.zone_name is none { return listed == :at(given) }
-  reading = if is_offset_given { reading_of(calendar, given) } else { given }
+// Without one, it names the second at which the campaign's clock shows it, if there's just one.
+spec fn is_looked_up(listed: Listed, reading: Int, calendar: Calendar) -> Bool {
+  if reading < 0 { return listed is :invalid }
+  if calendar.zone_name is none { return listed is :at(found) and found == reading }
   if reading < start_of_2000() { return listed is :invalid }
-  if is_offset_given { return listed == :at(given) }
   match listed {
     :at(only) => every second: Int {
       (reading_of(calendar, second) == reading) == (second == only)
@@ -141,26 +152,37 @@ spec fn is_meant(listed: Listed, given: Time, is_offset_given: Bool, calendar: C
   }
 }
 
-// Finds the second that a listed time means.
-pub fn read(text: Str, calendar: Calendar) -> Listed {
-  spec parsed_as = parse(text, Offset { minutes: calendar.last_minutes })
-  claim if parsed_as is none { result is :invalid }
-  claim if parsed_as is some(given) { is_meant(result, given, has_offset(text), calendar) }
+fn convert(reading: Reading, offset: Offset, calendar: Calendar) -> Listed {
+  // Seconds are counted on the calendar's last offset, which needn't be the one in force.
+  second = Time.of(reading + (calendar.last_minutes - offset.minutes) * 60) else return :invalid
+  if calendar.zone_name is none { return :at(second) }
+  if calendar.reading_at(second) < zones.first_reading { :invalid } else { :at(second) }
+}
 
-  parsed = parse(text, Offset { minutes: calendar.last_minutes }) else return :invalid
-  if calendar.zone_name is none { return :at(parsed) }
-
-  // With an offset, that's the second itself. Without one, it's only what the clock showed.
-  if has_offset(text) {
-    return if calendar.reading_at(parsed) < zones.first_reading { :invalid } else { :at(parsed) }
-  }
-
-  if parsed < zones.first_reading { return :invalid }
-  match calendar.when_shown(parsed) {
+fn look_up(reading: Reading, calendar: Calendar) -> Listed {
+  shown = Time.of(reading) else return :invalid
+  if calendar.zone_name is none { return :at(shown) }
+  if shown < zones.first_reading { return :invalid }
+  match calendar.when_shown(shown) {
     :once(second) => if Time.of(second) is some(listed) { :at(listed) } else { :invalid }
     :skipped => :skipped
     :twice => :twice
   }
+}
+
+// Finds the second that a listed time means.
+pub fn read(text: Str, calendar: Calendar) -> Listed {
+  claim if parse(text) is none { result is :invalid }
+  claim if parse(text) is some(written) {
+    if written.offset is some(offset) {
+      is_converted(result, written.reading, offset, calendar)
+    } else {
+      is_looked_up(result, written.reading, calendar)
+    }
+  }
+
+  Written { reading, offset } = parse(text) else return :invalid
+  if offset is some(given) { convert(reading, given, calendar) } else { look_up(reading, calendar) }
 }
 
 // Writes what the clock shows at this second, with the offset that's in force then.
@@ -185,22 +207,20 @@ pub proof fn weeks_begin_on_monday(date: time.Date, of_day: time.TimeOfDay) {
     == (date.weekday() == 1 and of_day.hour == 0 and of_day.minute == 0 and of_day.second == 0)
 }
 
-// A full time is read as that second on the campaign's clock, and is refused only if that's outside
-// the years 1 to 9999.
+// A full time is read as just that date, time of day and offset.
 pub proof fn full_time_is_read(
   text: Str,
   date: time.Date,
   of_day: time.TimeOfDay,
   suffix: Str,
-  written: Offset,
-  campaign: Offset,
+  offset: Offset?,
 ) {
   require of_day.ms == 0, text == written_as(date, of_day) + suffix
-  require if suffix.is_empty() { written == campaign } else { parse_offset(suffix) == written }
+  require offset == parse_offset(suffix), offset is not none or suffix.is_empty()
   require not suffix.has('.')
-  claim parse(text, campaign)
-    == Time.of(second_at(date, of_day) + (campaign.minutes - written.minutes) * 60)
-  claim has_offset(text) == not suffix.is_empty()
+  claim parse(text) is some(written)
+    and written.reading == second_at(date, of_day)
+    and written.offset == offset
 
   day_text = time.date_text(date)
   clock_text = time.time_of_day_text(of_day)
@@ -234,7 +254,5 @@ pub proof fn printed_time_reads_back(second: Time, calendar: Calendar) {
   offset = Offset { minutes: calendar.minutes_at(second) }
   text = write(second, calendar)
   offset_reads_back(offset)
-  full_time_is_read(text, date, of_day, format_offset(offset), offset, Offset {
-    minutes: calendar.last_minutes,
-  })
+  full_time_is_read(text, date, of_day, format_offset(offset), offset)
 }

@@ -1,6 +1,11 @@
 import ./zone_model { calendar_of, distinct_names }
 
-fn at(text: Str) -> Time { parse(text, utc) else panic("{text} isn't a time") }
+// The second that this means on a clock with a fixed offset.
+fn read_on(text: Str, campaign: Offset) -> Time? {
+  if read(text, calendars.fixed(campaign.minutes)) is :at(second) { second } else { none }
+}
+
+fn at(text: Str) -> Time { read_on(text, utc) else panic("{text} isn't a time") }
 
 test "days and weeks begin at multiples of their lengths" {
   expect at("0001-01-01T00:00") == 0
@@ -19,7 +24,7 @@ test "a time without seconds is the start of its minute" {
 
 test "a time with an offset is converted to the campaign's clock" {
   india = Offset { minutes: 330 }
-  expect parse(each("2027-01-07T01:30", "2027-01-06T20:00Z", "2027-01-06T15:00:00-05:00"), india)
+  expect read_on(each("2027-01-07T01:30", "2027-01-06T20:00Z", "2027-01-06T15:00:00-05:00"), india)
     == at("2027-01-07T01:30")
   expect format(at("2027-01-07T01:30"), india) == "2027-01-07T01:30:00+05:30"
   expect format(0, Offset { minutes: -30 }) == "0001-01-01T00:00:00-00:30"
@@ -27,7 +32,7 @@ test "a time with an offset is converted to the campaign's clock" {
 
 test "what isn't a time to the second is refused" {
   date = each("", "2027-01-06", "2027-02-29T09:00", "27-01-06T09:00", "0000-12-31T23:59:59")
-  expect parse(date, utc) is none
+  expect read_on(date, utc) is none
   rest = each(
     "",
     "9:00",
@@ -39,8 +44,8 @@ test "what isn't a time to the second is refused" {
     "09:00ZZ",
     "09:00+éé:",
   )
-  expect parse("2027-01-06T{rest}", utc) is none
-  expect parse("9999-12-31T23:59:59-00:01", utc) is none
+  expect read_on("2027-01-06T{rest}", utc) is none
+  expect read_on("9999-12-31T23:59:59-00:01", utc) is none
 }
 
 test "a wait can end after the year 9999" {
@@ -59,7 +64,7 @@ test "dates repeat every 400 years, however long the wait" (second: Time, cycles
 }
 
 test "what's written reads back the same" (second: Time, campaign: Offset) {
-  expect parse(format(second, campaign), campaign) == second
+  expect read_on(format(second, campaign), campaign) == second
 }
 
 test "std writes the same time" (second: Time) {
@@ -83,8 +88,8 @@ test "every offset is read and written" {
 }
 
 test "a time's year is judged on the campaign's clock" {
-  expect parse("0000-12-31T23:00-01:00", utc) == 0
-  expect parse("0001-01-01T00:00+00:01", utc) is none
+  expect read_on("0000-12-31T23:00-01:00", utc) == 0
+  expect read_on("0001-01-01T00:00+00:01", utc) is none
 }
 
 fn relisted(name: Str, text: Str) -> Text {
