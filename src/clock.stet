@@ -118,14 +118,28 @@ fn format(reading: Second, offset: Offset) -> Text {
     + format_offset(offset)
 }
 
-pub type Listed = at(Time) | invalid | skipped | twice
+pub table Problem | message: Str {
+  bad_time        | "expected a time in the years 1 to 9999, such as 2027-01-06T09:30:00"
+  bad_zone_time   | "expected a time in the years 2000 to 9999, such as 2027-01-06T09:30:00"
+  skipped_time    | "the zone's clock skips this time, so correct it or join an offset to it"
+  repeated_time   | "the zone's clock shows this time twice, so join an offset to it to say which"
+}
+
+pub type Listed = at(Time) | refused(Problem)
+
+// Refuses what isn't a time in the calendar's years.
+fn invalid(calendar: Calendar) -> Listed {
+  :refused(if calendar.zone_name is none { :bad_time } else { :bad_zone_time })
+}
+
+spec fn is_invalid(listed: Listed) -> Bool { listed is :refused(:bad_time | :bad_zone_time) }
 
 // With an offset, a time names one second, whichever offset the campaign's clock has then.
 spec fn is_converted(listed: Listed, reading: Int, offset: Offset, calendar: Calendar) -> Bool {
   second = reading + (calendar.last_minutes - offset.minutes) * 60
-  if second < 0 or second >= 3_652_059 * 86_400 { return listed is :invalid }
+  if second < 0 or second >= 3_652_059 * 86_400 { return is_invalid(listed) }
   if calendar.zone_name is not none and reading_of(calendar, second) < start_of_2000() {
-    return listed is :invalid
+    return is_invalid(listed)
   }
 
   listed is :at(found) and found == second
@@ -133,46 +147,49 @@ spec fn is_converted(listed: Listed, reading: Int, offset: Offset, calendar: Cal
 
 // Without one, it names the second at which the campaign's clock shows it, if there's just one.
 spec fn is_looked_up(listed: Listed, reading: Int, calendar: Calendar) -> Bool {
-  if reading < 0 { return listed is :invalid }
+  if reading < 0 { return is_invalid(listed) }
   if calendar.zone_name is none { return listed is :at(found) and found == reading }
-  if reading < start_of_2000() { return listed is :invalid }
+  if reading < start_of_2000() { return is_invalid(listed) }
   match listed {
     :at(only) => every second: Int {
       (reading_of(calendar, second) == reading) == (second == only)
     }
-    :skipped => every second: Int { reading_of(calendar, second) != reading }
-    :twice => any first: Int {
+    :refused(:skipped_time) => every second: Int { reading_of(calendar, second) != reading }
+    :refused(:repeated_time) => any first: Int {
       any later: Int {
         first < later
           and reading_of(calendar, first) == reading
           and reading_of(calendar, later) == reading
       }
     }
-    :invalid => every second: Time { reading_of(calendar, second) != reading }
+    :refused(:bad_time | :bad_zone_time) => every second: Time {
+      reading_of(calendar, second) != reading
+    }
   }
 }
 
 fn convert(reading: Reading, offset: Offset, calendar: Calendar) -> Listed {
   // Seconds are counted on the calendar's last offset, which needn't be the one in force.
-  second = Time.of(reading + (calendar.last_minutes - offset.minutes) * 60) else return :invalid
+  second =
+    Time.of(reading + (calendar.last_minutes - offset.minutes) * 60) else return invalid(calendar)
   if calendar.zone_name is none { return :at(second) }
-  if calendar.reading_at(second) < zones.first_reading { :invalid } else { :at(second) }
+  if calendar.reading_at(second) < zones.first_reading { invalid(calendar) } else { :at(second) }
 }
 
 fn look_up(reading: Reading, calendar: Calendar) -> Listed {
-  shown = Time.of(reading) else return :invalid
+  shown = Time.of(reading) else return invalid(calendar)
   if calendar.zone_name is none { return :at(shown) }
-  if shown < zones.first_reading { return :invalid }
+  if shown < zones.first_reading { return invalid(calendar) }
   match calendar.when_shown(shown) {
-    :once(second) => if Time.of(second) is some(listed) { :at(listed) } else { :invalid }
-    :skipped => :skipped
-    :twice => :twice
+    :once(second) => if Time.of(second) is some(listed) { :at(listed) } else { invalid(calendar) }
+    :skipped => :refused(:skipped_time)
+    :twice => :refused(:repeated_time)
   }
 }
 
 // Finds the second that a listed time means.
 pub fn read(text: Str, calendar: Calendar) -> Listed {
-  claim if parse(text) is none { result is :invalid }
+  claim if parse(text) is none { is_invalid(result) }
   claim if parse(text) is some(written) {
     if written.offset is some(offset) {
       is_converted(result, written.reading, offset, calendar)
@@ -181,7 +198,7 @@ pub fn read(text: Str, calendar: Calendar) -> Listed {
     }
   }
 
-  Written { reading, offset } = parse(text) else return :invalid
+  Written { reading, offset } = parse(text) else return invalid(calendar)
   if offset is some(given) { convert(reading, given, calendar) } else { look_up(reading, calendar) }
 }
 

@@ -96,9 +96,10 @@ fn relisted(name: Str, text: Str) -> Text {
   calendar = calendar_of(name)
   match read(text, calendar) {
     :at(second) => write(second, calendar)
-    :invalid => "invalid"
-    :skipped => "skipped"
-    :twice => "twice"
+    :refused(:bad_zone_time) => "invalid"
+    :refused(:skipped_time) => "skipped"
+    :refused(:repeated_time) => "twice"
+    :refused(:bad_time) => panic("a zone's message gives the zone's years")
   }
 }
 

@@ -1,16 +1,12 @@
 // Reads a list of showings, which has a line such as "2027-01-06T09:30 banner" for each.
 import unicode
 import ./calendars { Calendar }
-import ./caps { Ad, Showing, Time }
+import ./caps { Ad, Showing }
 import ./clock
 
 pub table Problem | message: Str {
   not_utf8        | "it isn't UTF-8"
   stray_break     | "lines must be separated by LF or CR LF"
-  bad_time        | "expected a time in the years 1 to 9999, such as 2027-01-06T09:30:00"
-  bad_zone_time   | "expected a time in the years 2000 to 9999, such as 2027-01-06T09:30:00"
-  skipped_time    | "the zone's clock skips this time, so correct it or join an offset to it"
-  repeated_time   | "the zone's clock shows this time twice, so join an offset to it to say which"
   leading_hash    | "an ad's name can't begin with #, and a comment needs a space after it"
   second_time     | "each showing needs its own line, and an ad's name can't hold a time"
   loose_offset    | "an offset must be joined to its time, and an ad's name can't begin with + or -"
@@ -66,22 +62,6 @@ fn holds_time(word: Str) -> Bool {
   word.bytes.map(byte => if byte.is_digit() { '0' } else { byte }).contains("0000-00-00T00:00")
 }
 
-pub fn parse_time(text: Str, calendar: Calendar) -> Time {
-  claim succeeds == (clock.read(text, calendar) is :at(_))
-  claim if succeeds { clock.read(text, calendar) == :at(result) }
-
-  match clock.read(text, calendar) {
-    :at(second) => second
-    :invalid => fail if calendar.zone_name is none {
-      Problem.bad_time
-    } else {
-      Problem.bad_zone_time
-    }
-    :skipped => fail Problem.skipped_time
-    :twice => fail Problem.repeated_time
-  }
-}
-
 // Returns none for a line that's blank or only a comment.
 pub fn parse_line(line: [u8], calendar: Calendar) -> Showing? {
   // The first word is the time and the second is the name, with not a byte of it changed.
@@ -103,7 +83,11 @@ pub fn parse_line(line: [u8], calendar: Calendar) -> Showing? {
   if unicode.trim(text).chars.any(char => is_line_break(char)) { fail Problem.stray_break }
 
   words = words_before_comment(text)
-  time = parse_time(try words.first(), calendar)
+  time = match clock.read(try words.first(), calendar) {
+    :at(second) => second
+    :refused(problem) => fail problem
+  }
+
   if words.any(word => word.starts_with("#")) { fail Problem.leading_hash }
   if words[1..].any(word => holds_time(word)) { fail Problem.second_time }
   name = words.get(1) else "ad"

@@ -100,6 +100,10 @@ fn read_showings(options: Replay, calendar: Calendar) -> List<Showing> {
         exit_code: 1,
         message: "line {line_number}: {problem.message}",
       }
+      clock.Problem(problem) => Failure {
+        exit_code: 1,
+        message: "line {line_number}: {problem.message}",
+      }
       spellings.Respelled(name) => Failure {
         exit_code: 1,
         message: "line {line_number}: the ad's name is another spelling of the one that first "
@@ -125,7 +129,10 @@ fn read_as_of(options: Replay, calendar: Calendar) -> Time? {
   }
 
   written = try options.as_of
-  listing.parse_time(written, calendar) catch e { fail bad_as_of(written, e.message) }
+  match clock.read(written, calendar) {
+    :at(time) => time
+    :refused(problem) => fail bad_as_of(written, problem.message)
+  }
 }
 
 fn replay_report(text: Str, options: Replay, calendar: Calendar) -> Text {

@@ -16,29 +16,40 @@ test "a bad line or a missing file is named, and nothing is printed" with scenar
   })
 }
 
+fn among_good_lines(line: [u8]) -> List<u8> {
+  concat(["2027-01-06T08:00\n", line, "\n2027-01-06T10:00\n"])
+}
+
 test "every kind of bad line stops the replay with 1" with scenarios {
   problem = each(listing.Problem.all)
   line = match problem {
     :not_utf8 => concat(["2027-01-06T09:00 caf", [0xe9]])
     :stray_break => concat(["# note\u{2028}2027-01-06T09:00"])
-    :bad_time => concat(["2027-01-06 09:00"])
-    :bad_zone_time => concat(["1999-12-31T23:59:59"])
-    :skipped_time => concat(["2027-03-14T02:30"])
-    :repeated_time => concat(["2027-11-07T01:30 banner"])
     :leading_hash => concat(["2027-01-06T09:00 #1"])
     :second_time => concat(["2027-01-06T09:00 a2027-01-06T09:10"])
     :loose_offset => concat(["2027-01-06T09:00 +02:00"])
     :extra_words => concat(["2027-01-06T09:00 big banner"])
   }
 
-  is_about_zone = problem is :bad_zone_time | :skipped_time | :repeated_time
-  option = if is_about_zone { " --zone America/New_York" } else { "" }
   with_tool(() => {
-    expect run_command("replay 1/day{option}", input: concat([
-      "2027-01-06T08:00\n",
-      line,
-      "\n2027-01-06T10:00\n",
-    ])) == refuses(1, "line 2: {problem.message}")
+    expect run_command("replay 1/day", input: among_good_lines(line))
+      == refuses(1, "line 2: {problem.message}")
+  })
+}
+
+test "every kind of bad time stops the replay with 1" with scenarios {
+  problem = each(clock.Problem.all)
+  line = match problem {
+    :bad_time => "2027-01-06 09:00"
+    :bad_zone_time => "1999-12-31T23:59:59"
+    :skipped_time => "2027-03-14T02:30"
+    :repeated_time => "2027-11-07T01:30 banner"
+  }
+
+  option = if problem is :bad_time { "" } else { " --zone America/New_York" }
+  with_tool(() => {
+    expect run_command("replay 1/day{option}", input: among_good_lines(line))
+      == refuses(1, "line 2: {problem.message}")
   })
 }
 
