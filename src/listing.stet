@@ -62,7 +62,22 @@ fn holds_time(word: Str) -> Bool {
   word.bytes.map(byte => if byte.is_digit() { '0' } else { byte }).contains("0000-00-00T00:00")
 }
 
-// Returns none for a line that's blank or only a comment.
+// Reads the words between a line's time and its comment.
+fn parse_ad(words: [Str]) -> Ad {
+  name = words.first() else return Ad { name: "ad" }
+
+  // The first check that fails decides the message, in the order that NOTES.md gives. A # or a time
+  // in any word comes first, since a mistyped comment or a lost line break also explains why there
+  // are other words. Likewise, a loose offset explains the name after it.
+  if words.any(word => word.starts_with("#")) { fail Problem.leading_hash }
+  if words.any(word => holds_time(word)) { fail Problem.second_time }
+  if name.starts_with("+") or name.starts_with("-") { fail Problem.loose_offset }
+  if words.size > 1 { fail Problem.extra_words }
+  Ad { name }
+}
+
+// Returns none for a line that's blank or only a comment. A fault in the line as a whole is
+// reported before one in its time, and that before one in its name.
 pub fn parse_line(line: [u8], calendar: Calendar) -> Showing? {
   // The first word is the time and the second is the name, with not a byte of it changed.
   claim if succeeds and result is some(showing) {
@@ -83,15 +98,8 @@ pub fn parse_line(line: [u8], calendar: Calendar) -> Showing? {
   if unicode.trim(text).chars.any(char => is_line_break(char)) { fail Problem.stray_break }
 
   words = words_before_comment(text)
-  time = match clock.read(try words.first(), calendar) {
-    :at(second) => second
+  match clock.read(try words.first(), calendar) {
+    :at(time) => Showing { time, ad: parse_ad(words[1..]) }
     :refused(problem) => fail problem
   }
-
-  if words.any(word => word.starts_with("#")) { fail Problem.leading_hash }
-  if words[1..].any(word => holds_time(word)) { fail Problem.second_time }
-  name = words.get(1) else "ad"
-  if name.starts_with("+") or name.starts_with("-") { fail Problem.loose_offset }
-  if words.size > 2 { fail Problem.extra_words }
-  Showing { time, ad: Ad { name } }
 }

@@ -57,6 +57,17 @@ test "each mistake has its own message" {
   expect read_line("2027-01-06T09:00 big banner") fails :extra_words
 }
 
+test "of a line's faults, the first in NOTES.md's order is reported" {
+  // Each line also has all the faults that come later in that order.
+  expect read_line(concat(["09:00 -05:00\r2027-01-06T09:10 #1", [0xff]])) fails :not_utf8
+  expect read_line("09:00 -05:00\r2027-01-06T09:10 #1") fails :stray_break
+  expect read_line("09:00 -05:00 2027-01-06T09:10 #1") fails :bad_time
+  expect read_line("2027-01-06T09:00 -05:00 2027-01-06T09:10 #1") fails :leading_hash
+  expect read_line("2027-01-06T09:00 -05:00 2027-01-06T09:10") fails :second_time
+  expect read_line("2027-01-06T09:00 -05:00 a") fails :loose_offset
+  expect read_line("2027-01-06T09:00 a -05:00") fails :extra_words
+}
+
 test "a damaged line doesn't crash the program" (at: u8, put: u8) {
   var line = copy "2027-01-06T09:30:00+02:00 banner # note".bytes
   line[Int(at) % line.size] = put
