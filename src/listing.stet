@@ -4,6 +4,7 @@ import ./calendars { Calendar }
 import ./caps { Ad, Showing }
 import ./clock
 
+// What can be wrong with a line by itself, apart from its time.
 pub table Problem | message: Str {
   not_utf8        | "it isn't UTF-8"
   stray_break     | "lines must be separated by LF or CR LF"
@@ -78,7 +79,7 @@ fn parse_ad(words: [Str]) -> Ad {
 
 // Returns none for a line that's blank or only a comment. A fault in the line as a whole is
 // reported before one in its time, and that before one in its name.
-pub fn parse_line(line: [u8], calendar: Calendar) -> Showing? {
+fn parse_line(line: [u8], calendar: Calendar) -> Showing? {
   // The first word is the time and the second is the name, with not a byte of it changed.
   claim if succeeds and result is some(showing) {
     line.utf8() is some(text) and lists(unicode.words(text), showing, calendar)
@@ -101,5 +102,67 @@ pub fn parse_line(line: [u8], calendar: Calendar) -> Showing? {
   match clock.read(try words.first(), calendar) {
     :at(time) => Showing { time, ad: parse_ad(words[1..]) }
     :refused(problem) => fail problem
+  }
+}
+
+// `number` counts from 1.
+pub data BadLine { number: Int, reason: Text }
+
+// `first_line` is where the name first appeared, in its other spelling.
+data Respelled { first_line: Int }
+
+type FirstUse { ad: Ad, line_number: Int }
+
+// The lines that have been read so far. It holds each ad to one spelling. Names are compared by
+// their bytes everywhere else, so two that are the same in Unicode's normal form NFC would get two
+// allowances.
+pub type Listing {
+  pub readonly showings: List<Showing>,
+  first_uses: Map<Text, FirstUse>,  // keyed by each name in NFC
+  line_number: Int,                 // of the latest line
+}
+  claim every showing in @showings {
+    @first_uses.get(unicode.nfc(showing.ad.name)) is some(first) and first.ad == showing.ad
+  }
+
+  claim every key, first in @first_uses {
+    key == unicode.nfc_spec(first.ad.name) and any showing in @showings { showing.ad == first.ad }
+  }
+
+pub fn Listing.new() -> Listing { Listing { showings: [], first_uses: Map(), line_number: 0 } }
+
+fn Listing.add(edit self, take showing: Showing) {
+  // A showing is refused just when it respells an earlier name, and is otherwise kept as it is.
+  claim fails == any earlier in old @showings {
+    earlier.ad != showing.ad
+      and unicode.nfc_spec(earlier.ad.name) == unicode.nfc_spec(showing.ad.name)
+  }
+
+  claim if succeeds { @showings == old @showings + [showing] }
+
+  line_number = @line_number
+  first = @first_uses.get_or_insert_by(unicode.nfc(showing.ad.name), () => FirstUse {
+    ad: showing.ad,
+    line_number,
+  })
+
+  if first.ad != showing.ad { fail Respelled { first_line: first.line_number } }
+  @showings.push(showing)
+}
+
+// Takes the list's next line, which has no line ending.
+pub fn Listing.read_line(edit self, line: [u8], calendar: Calendar) {
+  @line_number += 1
+  {
+    if parse_line(line, calendar) is some(showing) { @add(showing) }
+  } catch e {
+    reason: Text = match e {
+      Problem(problem) => problem.message
+      clock.Problem(problem) => problem.message
+      Respelled(name) =>
+        "the ad's name is another spelling of the one that first appeared on line {name.first_line}"
+    }
+
+    fail BadLine { number: @line_number, reason }
   }
 }

@@ -10,7 +10,6 @@ import ./clock
 import ./explain
 import ./ledger
 import ./listing
-import ./spellings
 import ./standard
 import ./syntax
 import ./timeline
@@ -90,30 +89,19 @@ fn read_showings(options: Replay, calendar: Calendar) -> List<Showing> {
     }
   }
 
-  var collected = spellings.Collected.new(), line_number = 0
-  io.reader_or_stdin(options.file?.path()).each_line(line => {
-    line_number += 1
-    if listing.parse_line(line, calendar) is some(showing) { collected.add(showing, line_number) }
-  }) catch e {
+  var listed = listing.Listing.new()
+  io.reader_or_stdin(options.file?.path())
+      .each_line(line => listed.read_line(line, calendar)) catch e {
     fail match e {
-      listing.Problem(problem) => Failure {
+      listing.BadLine(line) => Failure {
         exit_code: 1,
-        message: "line {line_number}: {problem.message}",
-      }
-      clock.Problem(problem) => Failure {
-        exit_code: 1,
-        message: "line {line_number}: {problem.message}",
-      }
-      spellings.Respelled(name) => Failure {
-        exit_code: 1,
-        message: "line {line_number}: the ad's name is another spelling of the one that first "
-          + "appeared on line {name.first_line}",
+        message: "line {line.number}: {line.reason}",
       }
       io.Error(reason) => Failure { exit_code: 2, message: "{reason}" }
     }
   }
 
-  collected.showings
+  listed.showings
 }
 
 fn bad_as_of(written: Str, reason: Str) -> Failure {
