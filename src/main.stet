@@ -45,7 +45,15 @@ Replay is cli.Cli {
   as_of as "--as-of TIME"
 }
 
-data Failure { exit_code: u8, message: Text }
+table Fault       | exit_code: u8 {
+  bad_cap         | 1
+  bad_line        | 1
+  bad_option      | 2
+  unreadable_list | 2
+  lost_output     | 3
+}
+
+data Failure { fault: Fault, message: Text }
 
 spec fn is_asked_for(calendar: Calendar, zone: Text?, offset: clock.Offset?) -> Bool {
   if zone is some(name) { return zones.load(name) == calendar }
@@ -68,14 +76,17 @@ fn chosen_calendar(command: Command) -> Calendar {
   (zone, offset) = asked
   name = zone else return calendars.fixed((offset else clock.utc).minutes)
   zones.load(name) else fail Failure {
-    exit_code: 2,
+    fault: :bad_option,
     message: "unknown time zone \"{name}\": expected an IANA name, such as America/New_York",
   }
 }
 
 fn read_caps(text: Str) -> List<Cap> {
   syntax.parse(text) catch e {
-    fail Failure { exit_code: 1, message: "cap {e.position}, \"{e.written}\": {e.problem.message}" }
+    fail Failure {
+      fault: :bad_cap,
+      message: "cap {e.position}, \"{e.written}\": {e.problem.message}",
+    }
   }
 }
 
@@ -94,10 +105,10 @@ fn read_showings(options: Replay, calendar: Calendar) -> List<Showing> {
       .each_line(line => listed.read_line(line, calendar)) catch e {
     fail match e {
       listing.BadLine(line) => Failure {
-        exit_code: 1,
+        fault: :bad_line,
         message: "line {line.number}: {line.reason}",
       }
-      io.Error(reason) => Failure { exit_code: 2, message: "{reason}" }
+      io.Error(reason) => Failure { fault: :unreadable_list, message: "{reason}" }
     }
   }
 
@@ -105,7 +116,7 @@ fn read_showings(options: Replay, calendar: Calendar) -> List<Showing> {
 }
 
 fn bad_as_of(written: Str, reason: Str) -> Failure {
-  Failure { exit_code: 2, message: "--as-of \"{written}\": {reason}" }
+  Failure { fault: :bad_option, message: "--as-of \"{written}\": {reason}" }
 }
 
 fn read_as_of(options: Replay, calendar: Calendar) -> Time? {
@@ -186,14 +197,14 @@ fn run(command: Command) {
   }
 
   io.with_stdout(add => add(output)) catch e {
-    fail Failure { exit_code: 3, message: "output was lost: {e}" }
+    fail Failure { fault: :lost_output, message: "output was lost: {e}" }
   }
 }
 
 fn main() -> u8 {
   command = cli.read<Command>("freqcap", reject_repeats: true) catch e { return cli.report(e) }
   run(command) catch e {
-    return io.report(e.exit_code, "freqcap: {system.unquoted_line(e.message)}")
+    return io.report(e.fault.exit_code, "freqcap: {system.unquoted_line(e.message)}")
   }
 
   0
