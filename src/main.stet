@@ -115,21 +115,24 @@ fn read_showings(options: Replay, calendar: Calendar) -> List<Showing> {
   listed.showings
 }
 
+// The time that --as-of chose, with its text for messages to quote.
+data AsOf { written: Text, time: Time }
+
 fn bad_as_of(written: Str, reason: Str) -> Failure {
   Failure { fault: :bad_option, message: "--as-of \"{written}\": {reason}" }
 }
 
-fn read_as_of(options: Replay, calendar: Calendar) -> Time? {
+fn read_as_of(options: Replay, calendar: Calendar) -> AsOf? {
   // It's read just like a listed time.
   claim if options.as_of is some(text) {
-    if clock.read(text, calendar) is :at(time) { succeeds and result == time } else { fails }
+    if clock.read(text, calendar) is :at(time) { succeeds and result?.time == time } else { fails }
   } else {
     succeeds and result is none
   }
 
   written = try options.as_of
   match clock.read(written, calendar) {
-    :at(time) => time
+    :at(time) => AsOf { written, time }
     :refused(problem) => fail bad_as_of(written, problem.message)
   }
 }
@@ -138,8 +141,8 @@ fn replay_report(text: Str, options: Replay, calendar: Calendar) -> Text {
   // Once all is read, a time is refused just when a showing was allowed after it.
   claim every read_showings(_, _) returned showings {
     succeeds
-      == if read_as_of(options, calendar) is some(time) {
-        ledger.is_settled(ledger.replay(calendar, syntax.parse(text), showings), time)
+      == if read_as_of(options, calendar) is some(chosen) {
+        ledger.is_settled(ledger.replay(calendar, syntax.parse(text), showings), chosen.time)
       } else {
         true
       }
@@ -150,16 +153,14 @@ fn replay_report(text: Str, options: Replay, calendar: Calendar) -> Text {
 
   // One more showing before an allowed one could break a cap that isn't full yet, so an answer
   // could go against rule 1 or rule 3 in NOTES.md.
-  if options.as_of is some(written)
-      and as_of is some(time)
-      and replayed.allowed_after(time) is some(last) {
+  if as_of is some(chosen) and replayed.allowed_after(chosen.time) is some(last) {
     fail bad_as_of(
-      written,
+      chosen.written,
       "it can't be before the last allowed showing, at {clock.write(last, calendar)}",
     )
   }
 
-  timeline.report(replayed, as_of)
+  timeline.report(replayed, as_of?.time)
 }
 
 fn run(command: Command) {
@@ -175,7 +176,7 @@ fn run(command: Command) {
           and used == chosen_calendar(command)
           and io.printed() == timeline.report(
             ledger.replay(used, syntax.parse(text), showings),
-            read_as_of(options, used),
+            read_as_of(options, used)?.time,
           )
       }
     }
