@@ -31,7 +31,7 @@ spec fn lists(words: [Str], showing: Showing, calendar: Calendar) -> Bool {
     }
 }
 
-// The line is blank, or has a time and at most a name, as README.md describes them.
+// The line is blank, or has a time and at most a name, as README.md and NOTES.md describe them.
 spec fn is_well_formed(text: Str, calendar: Calendar) -> Bool {
   words = unicode.words(text)
   if unicode.trim(text).chars.any(char => is_line_break(char)) { return false }
